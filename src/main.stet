@@ -1,0 +1,36 @@
+// The command that drives the library.
+import cli
+import io
+import json
+import system
+import ./election { Election }
+
+// Shares poll workers, check-in desks and voting booths among precincts.
+data Options {
+  file: cli.FileOrDash?,  // the election, as JSON (default: standard input)
+}
+
+Options is cli.Cli { file as "FILE" }
+
+const bad_input = 2
+const lost_output = 3
+
+fn read_election(file: cli.FileOrDash?) -> Election {
+  json.decode_strict<Election>(io.reader_or_stdin(file?.path()).read_all())
+}
+
+fn report_error(exit_code: u8, message: Str) -> u8 {
+  io.report(exit_code, "polling: {system.unquoted_line(message)}")
+}
+
+fn main() -> u8 {
+  options = cli.read<Options>("polling") catch e { return cli.report(e) }
+  election = read_election(options.file) catch e { return report_error(bad_input, "{e}") }
+  election.validate() catch e { return report_error(bad_input, "{e}") }
+  output = "{election.precincts.size} precincts, {election.workers.size} workers\n"
+  io.with_stdout(add => add(output)) catch e {
+    return report_error(lost_output, "the output is incomplete: {e}")
+  }
+
+  0
+}

@@ -1,0 +1,43 @@
+// These tests run the real main on a simulated machine.
+import server/scenarios { CommandResult, run_command }
+
+const village = """
+  \{"desks": 1, "booths": 2,
+   "precincts": [
+    \{"id": "Elm", "place": \{"x": 0, "y": 0}, "arrivals": [20, 30], "contests": 8, "room_m2": 40}],
+   "workers": [
+    \{"id": "ann", "home": \{"x": 0, "y": 900}, "skills": ["supervisor"]},
+    \{"id": "bo", "home": \{"x": 300, "y": 400}, "max_travel_m": 500, "skills": ["clerk"]},
+    \{"id": "cy", "home": \{"x": 0, "y": 0}, "skills": ["clerk"]}]}
+  """
+
+fn with_tool(scene: fn()) {
+  scenarios.run(main, autostart: false, files: [("village.json", village)], scene)
+}
+
+fn refusal(message: Str) -> CommandResult {
+  CommandResult { exit_code: 2, stderr: "polling: {message}\n" }
+}
+
+test "the election comes from a file or from standard input" with scenarios {
+  with_tool(() => {
+    from_file = run_command("village.json")
+    expect from_file == CommandResult { stdout: "1 precincts, 3 workers\n" }
+    expect run_command("", input: village) == from_file
+    expect run_command("-", input: village) == from_file
+  })
+}
+
+test "bad input is refused with its reason" with scenarios {
+  with_tool(() => {
+    expect run_command("x") == refusal(`"x": no such file or folder`)
+    expect run_command("", input: village.replace(`"cy"`, `"bo"`))
+      == refusal("two workers have the id bo")
+    expect run_command("", input: village.replace("[20, 30]", "[]"))
+      == refusal(`"precincts[0].arrivals": must have 1 to 24 hours`)
+
+    // If this were skipped, a worker could be sent beyond their limit.
+    expect run_command("", input: village.replace("max_travel_m", "max_travel"))
+      == refusal(`"workers[1]": line 6: max_travel isn't allowed here. Did you mean max_travel_m?`)
+  })
+}
