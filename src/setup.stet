@@ -22,6 +22,9 @@ pub fn Setup.stations(self, line: Line) -> Size {
 
 // Returns the setup with one more station for each of these lines.
 pub fn Setup.extended(self, lines: [Line]) -> Setup {
+  claim result.desks == @desks + lines.count(line => line is :check_in)
+  claim result.booths == @booths + lines.count(line => line is :voting)
+
   var setup = copy self
   for line in lines {
     match line {

@@ -1,0 +1,69 @@
+// Keeps track of what each precinct has been given, and of the equipment that's left.
+import ./election { Election, Rules }
+import ./setup { Line, Setup }
+
+pub type Shortage = room | desks | booths
+
+// Precincts are named by their position in the election's list.
+pub type Ledger {
+  rules: Rules,
+  rooms_m2: List<u16>,
+  owned_desks: u32,
+  owned_booths: u32,
+  pub readonly setups: List<Setup>,
+  pub readonly spare_desks: Size,
+  pub readonly spare_booths: Size,
+}
+  // Each desk and booth is either at one precinct or spare.
+  claim @setups.sum(setup => setup.desks) + @spare_desks == @owned_desks
+  claim @setups.sum(setup => setup.booths) + @spare_booths == @owned_booths
+
+  // No room is overfilled.
+  claim @rooms_m2.size == @setups.size
+  claim every precinct, setup in @setups { floor_m2(setup, @rules) <= @rooms_m2[precinct] }
+
+spec fn floor_m2(setup: Setup, rules: Rules) -> Int {
+  setup.desks * rules.desk_m2 + setup.booths * rules.booth_m2
+}
+
+pub fn Ledger.new(election: Election) -> Ledger {
+  claim result.owned_desks == election.desks and result.owned_booths == election.booths
+  claim result.rooms_m2 == election.precincts.map(precinct => precinct.room_m2)
+  claim result.rules == election.rules
+
+  Ledger {
+    rules: election.rules,
+    rooms_m2: election.precincts.map(precinct => precinct.room_m2),
+    owned_desks: election.desks,
+    owned_booths: election.booths,
+    setups: election.precincts.map(precinct => Setup.empty(precinct.languages.size)),
+    spare_desks: election.desks,
+    spare_booths: election.booths,
+  }
+}
+
+// Returns what keeps the precinct from having one more station for each of these lines, if
+// anything.
+pub fn Ledger.shortage(self, precinct: Size, lines: [Line]) -> Shortage? {
+  setup = @setups[precinct]
+  desks = lines.count(line => line is :check_in)
+  booths = lines.count(line => line is :voting)
+  needed_m2 = (setup.desks + desks) * @rules.desk_m2 + (setup.booths + booths) * @rules.booth_m2
+  if needed_m2 > @rooms_m2[precinct] { return :room }
+  if desks > @spare_desks { return :desks }
+  if booths > @spare_booths { return :booths }
+  none
+}
+
+pub fn Ledger.grant(edit self, precinct: Size, lines: [Line]) {
+  proved require @shortage(precinct, lines) is none
+
+  // Nothing changes but this precinct's setup and the spares.
+  claim @setups == (old @setups).with_item_at(precinct, (old @setups)[precinct].extended(lines))
+  claim @owned_desks == old @owned_desks and @owned_booths == old @owned_booths
+  claim @rooms_m2 == old @rooms_m2 and @rules == old @rules
+
+  @spare_desks -= lines.count(line => line is :check_in)
+  @spare_booths -= lines.count(line => line is :voting)
+  @setups[precinct] = @setups[precinct].extended(lines)
+}
