@@ -1,0 +1,64 @@
+import random
+import ./election { Precinct, Worker }
+import ./samples { can_all_be_filled, can_do, election_of, precinct, random_election, worker }
+
+fn Roster.jobs(self) -> List<Job?> { List.filled_by(@post_of.size, worker => @job_of(worker)) }
+
+test "the nearest free worker is hired" {
+  far = Worker { ..worker("ann", [:clerk]), home: Place { x: 900, y: 0 } }
+  election = election_of([precinct("Elm", 10)], [far, worker("bo", [:clerk])])
+  var roster = Roster(election)
+  expect roster.hire(0, [:clerk]) is none
+  expect roster.jobs() == [none, Job { precinct: 0, role: :clerk }]
+}
+
+test "a clerk who's the only interpreter is replaced at the desk" {
+  workers = [worker("ann", [:clerk, :interpreter], ["Spanish"]), worker("bo", [:clerk])]
+  election = election_of([precinct("Elm", 10)], workers)
+  var roster = Roster(election)
+  expect roster.hire(0, [:clerk]) is none
+  expect roster.job_of(0)?.role == :clerk
+  expect roster.hire(0, [:interpreter("Spanish")]) is none
+  expect roster.job_of(0)?.role == :interpreter("Spanish") and roster.job_of(1)?.role == :clerk
+}
+
+test "a worker is moved to the precinct that nobody else can reach" {
+  remote = Precinct { ..precinct("Oak", 10), place: Place { x: 5000, y: 0 } }
+  workers = [worker("ann", [:clerk]), Worker { ..worker("bo", [:clerk]), max_travel_m: 100 }]
+  election = election_of([precinct("Elm", 10), remote], workers)
+  var roster = Roster(election)
+  expect roster.hire(0, [:clerk]) is none and roster.hire(1, [:clerk]) is none
+  expect roster.job_of(0)?.precinct == 1 and roster.job_of(1)?.precinct == 0
+}
+
+test "a crew that can't be completed leaves its workers free" {
+  election = election_of([precinct("Elm", 10)], [worker("ann", [:clerk])])
+  var roster = Roster(election)
+  expect roster.hire(0, [:clerk, :clerk]) == :clerk
+  expect roster.jobs() == [none]
+  expect roster.hire(0, [:clerk]) is none
+}
+
+const some_roles: List<Role> = [:clerk, :clerk, :supervisor, :interpreter("Spanish")]
+
+test "a crew is refused only when no arrangement could fill it" (seed: u32) {
+  election = random_election(seed)
+  var roster = Roster(election), filled = List<Job>(), rng = random.new(seed)
+  for _ in 0..25 {
+    precinct = rng.below(election.precincts.size)
+    crew = rng.sample(some_roles, 1 + rng.below(3))
+    wanted = filled + crew.map(role => Job { precinct, role })
+    before = roster.jobs()
+    is_hired = roster.hire(precinct, crew) is none
+    expect is_hired == can_all_be_filled(election, wanted)
+    if is_hired { filled = wanted } else { expect roster.jobs() == before }
+  }
+
+  jobs = roster.jobs()
+  expect jobs.count(job => job is not none) == filled.size
+  for number, held in jobs {
+    job = held else continue
+    expect can_do(election.workers[number], election.precincts[job.precinct].place, job.role)
+    expect jobs.count(other => other == job) == filled.count(other => other == job)
+  }
+}
