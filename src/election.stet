@@ -95,6 +95,15 @@ pub fn Election.validate(self) fails Problem {
   }
 }
 
+// Returns the same election with its precincts, languages and workers in byte order.
+pub fn Election.sorted(self) -> Election {
+  var sorted = copy self
+  sorted.precincts.sort_by(precinct => precinct.id[..])
+  for edit precinct in sorted.precincts { precinct.languages.sort_by(need => need.language[..]) }
+  sorted.workers.sort_by(worker => worker.id[..])
+  sorted
+}
+
 fn first_repeat(names: [Name]) -> Text? {
   var seen = Set<Text>()
   for name in names {

@@ -4,6 +4,7 @@ import io
 import json
 import system
 import ./election { Election }
+import ./polling
 
 // Shares poll workers, check-in desks and voting booths among precincts.
 data Options {
@@ -26,8 +27,8 @@ fn report_error(exit_code: u8, message: Str) -> u8 {
 fn main() -> u8 {
   options = cli.read<Options>("polling") catch e { return cli.report(e) }
   election = read_election(options.file) catch e { return report_error(bad_input, "{e}") }
-  election.validate() catch e { return report_error(bad_input, "{e}") }
-  output = "{election.precincts.size} precincts, {election.workers.size} workers\n"
+  plan = polling.allocate(election) catch e { return report_error(bad_input, "{e}") }
+  output = "{json.encode(plan)}\n"
   io.with_stdout(add => add(output)) catch e {
     return report_error(lost_output, "the output is incomplete: {e}")
   }

@@ -22,7 +22,7 @@ fn refusal(message: Str) -> CommandResult {
 test "the election comes from a file or from standard input" with scenarios {
   with_tool(() => {
     from_file = run_command("village.json")
-    expect from_file == CommandResult { stdout: "1 precincts, 3 workers\n" }
+    expect from_file.exit_code == 0 and from_file.stdout.contains(`"clerks":["bo","cy"]`)
     expect run_command("", input: village) == from_file
     expect run_command("-", input: village) == from_file
   })

@@ -26,6 +26,12 @@ pub fn worker(id: Str, skills: [Skill], speaks: [Str] = []) -> Worker {
   Worker { id, home: center, skills: copy skills, speaks: speaks.map(language => "{language}") }
 }
 
+pub fn crew(supervisors: Size, clerks: Size, spanish_interpreters: Size = 0) -> List<Worker> {
+  List.filled_by(supervisors, at => worker("s{at}", [:supervisor]))
+    + List.filled_by(clerks, at => worker("c{at}", [:clerk]))
+    + List.filled_by(spanish_interpreters, at => worker("i{at}", [:interpreter], ["Spanish"]))
+}
+
 pub fn election_of(
   precincts: [Precinct],
   workers: [Worker],

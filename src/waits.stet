@@ -6,7 +6,7 @@
 // both the backlog of a rush and the lines that form by chance when there's capacity to spare.
 import json { Json }
 import ./election { Precinct, Rules }
-import ./setup { Setup }
+import ./setup { Line, Setup }
 
 pub type Seconds = Int where it >= 0
 
@@ -18,6 +18,14 @@ pub data Waits is Json {
   check_in: Seconds,
   voting: Seconds,
   interpreters: List<Seconds>,  // For each of the precinct's languages.
+}
+
+pub fn Waits.at(self, line: Line) -> Seconds {
+  match line {
+    :check_in => @check_in
+    :voting => @voting
+    :language(language) => @interpreters[language]
+  }
 }
 
 const groups_per_hour = 12

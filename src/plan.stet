@@ -1,0 +1,35 @@
+// What the library reports.
+import json { Json }
+import ./election { Name }
+import ./roles { Role }
+import ./waits { Waits }
+
+// What there wasn't enough of.
+pub type Obstacle = room | desks | booths | staff(Role)
+
+pub data Interpreters is Json { language: Name, workers: List<Name> }
+
+// The languages are in byte order, here and in `waits`.
+pub data Assignment is Json {
+  precinct: Name,
+  desks: Size,
+  booths: Size,
+  supervisors: List<Name>,
+  clerks: List<Name>,
+  interpreters: List<Interpreters>,
+  waits: Waits?,  // This is none for a precinct that can't open.
+}
+
+pub type Need = desks | booths | interpreter(Name)
+
+// A minimum that can't be met.
+pub data Shortfall is Json { precinct: Name, need: Need, missing: Size, obstacle: Obstacle }
+
+// Precincts and workers are in the order of their ids.
+pub data Plan is Json {
+  assignments: List<Assignment>,
+  shortfalls: List<Shortfall>,
+  spare_workers: List<Name>,
+  spare_desks: Size,
+  spare_booths: Size,
+}

@@ -1,0 +1,162 @@
+// Hands out stations one request at a time, the most urgent first.
+import ./election { Election, Name }
+import ./ledger { Ledger }
+import ./plan { Assignment, Interpreters, Need, Obstacle, Plan, Shortfall }
+import ./requests { Request, Stage, Turn, goes_before, lines_of }
+import ./roles { Role }
+import ./roster { Job, Roster }
+import ./setup { Line }
+import ./waits { Waits }
+
+type Planner {
+  election: read Election,
+  ledger: Ledger,
+  roster: Roster,
+
+  // For each precinct, the lines that can't grow. Nothing that's granted is ever taken back, so a
+  // line that's blocked stays blocked.
+  blocked: List<Map<Line, Obstacle>>,
+}
+
+// The election has to be valid and sorted.
+pub fn run(election: Election) -> Plan {
+  var planner = Planner {
+    election,
+    ledger: Ledger(election),
+    roster: Roster(election),
+    blocked: List.filled(election.precincts.size, Map()),
+  }
+
+  planner.serve(:opening)
+  planner.serve(:first_interpreters)
+  planner.serve(:other_minimums)
+  planner.finish(planner.shortfalls())
+}
+
+// Grants or refuses requests until no precinct has any left for this stage.
+fn Planner.serve(edit self, stage: Stage) {
+  var pending = List.filled_by(@election.precincts.size, precinct => @requests(stage, precinct))
+  var turns = Heap<Turn>()
+  for precinct, wanted in pending { queue_up(edit turns, precinct, wanted) }
+  while turns.pop(goes_before) is some(Turn { precinct, .. }) {
+    request = pending[precinct].remove(0)
+    if @try_to_grant(precinct, request.lines) is some(obstacle) {
+      @note_refusal(stage, precinct, request, obstacle)
+      pending[precinct].retain(other => other.lines.all(line => not @blocked[precinct].has(line)))
+    } else {
+      pending[precinct] = @requests(stage, precinct)
+    }
+
+    queue_up(edit turns, precinct, pending[precinct])
+  }
+}
+
+fn queue_up(edit turns: Heap<Turn>, precinct: Size, wanted: [Request]) {
+  first = wanted.first() else return
+  turns.push(Turn { urgency: first.urgency, precinct }, goes_before)
+}
+
+fn Planner.requests(self, stage: Stage, precinct: Size) -> List<Request> {
+  site = @election.precincts[precinct]
+  lines = lines_of(site).filter(line => not @blocked[precinct].has(line))
+  requests.for_stage(stage, site, @ledger.setups[precinct], @election.rules, lines)
+}
+
+// Opens a station for each of these lines, or changes nothing and says why.
+fn Planner.try_to_grant(edit self, precinct: Size, lines: [Line]) -> Obstacle? {
+  // No station opens unless its precinct's hiring has just succeeded.
+  claim before Ledger.grant(_, granted, _) { last Roster.hire(precinct: granted) returned none }
+
+  if @ledger.shortage(precinct, lines) is some(shortage) {
+    return match shortage {
+      :room => :room
+      :desks => :desks
+      :booths => :booths
+    }
+  }
+
+  site = @election.precincts[precinct]
+  setup = @ledger.setups[precinct]
+  crew = lines.flat_map(line => roles.roles_to_add(site, setup, line, @election.rules))
+  if @roster.hire(precinct, crew) is some(role) { return :staff(role) }
+  @ledger.grant(precinct, lines)
+  none
+}
+
+fn Planner.note_refusal(
+  edit self,
+  stage: Stage,
+  precinct: Size,
+  request: Request,
+  obstacle: Obstacle,
+) {
+  if stage is :opening {
+    for line in lines_of(@election.precincts[precinct]) { @blocked[precinct][line] = obstacle }
+  } else if request.lines is [line] {
+    @blocked[precinct][line] = obstacle
+  }
+}
+
+fn Planner.shortfalls(self) -> List<Shortfall> {
+  var shortfalls = List<Shortfall>()
+  for precinct, site in @election.precincts {
+    for line in lines_of(site) {
+      missing = requests.missing(site, @ledger.setups[precinct], line)
+      if missing == 0 { continue }
+      need: Need = match line {
+        :check_in => :desks
+        :voting => :booths
+        :language(language) => :interpreter(site.languages[language].language)
+      }
+
+      obstacle = @blocked[precinct].get(line) else panic("a minimum was neither met nor refused")
+      shortfalls.push(Shortfall { precinct: site.id, need, missing, obstacle })
+    }
+  }
+
+  shortfalls
+}
+
+fn Planner.waits(self, precinct: Size) -> Waits? {
+  setup = @ledger.setups[precinct]
+  if not setup.is_open() { return none }
+  waits.estimate(@election.precincts[precinct], setup, @election.rules)
+}
+
+fn Planner.finish(self, take shortfalls: List<Shortfall>) -> Plan {
+  var staff = Map<Job, List<Name>>(), spare_workers = List<Name>()
+  for number, worker in @election.workers {
+    match @roster.job_of(number) {
+      some(job) => staff.get_or_insert(job, []).push(worker.id)
+      none => spare_workers.push(worker.id)
+    }
+  }
+
+  Plan {
+    assignments: List.filled_by(@election.precincts.size, precinct => @assignment(precinct, staff)),
+    shortfalls,
+    spare_workers,
+    spare_desks: @ledger.spare_desks,
+    spare_booths: @ledger.spare_booths,
+  }
+}
+
+fn Planner.assignment(self, precinct: Size, staff: Map<Job, List<Name>>) -> Assignment {
+  site = @election.precincts[precinct]
+  Assignment {
+    precinct: site.id,
+    desks: @ledger.setups[precinct].desks,
+    booths: @ledger.setups[precinct].booths,
+    supervisors: holders(staff, precinct, :supervisor),
+    clerks: holders(staff, precinct, :clerk),
+    interpreters: site.languages.map(need => Interpreters {
+      language: need.language,
+      workers: holders(staff, precinct, :interpreter(need.language)),
+    }),
+    waits: @waits(precinct),
+  }
+}
+
+fn holders(staff: Map<Job, List<Name>>, precinct: Size, role: Role) -> List<Name> {
+  staff.get(Job { precinct, role }) else []
+}

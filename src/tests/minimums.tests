@@ -1,0 +1,139 @@
+import ../election { Election, Place, Precinct, Worker }
+import ../plan { Plan, Shortfall }
+import ../polling { allocate }
+import ../roles { Role }
+import ../roster { Job }
+import ../samples {
+  can_all_be_filled, crew, election_of, precinct, random_election, spanish, worker,
+}
+
+test "an election with no precincts leaves everything spare" {
+  plan = allocate(election_of([], crew(1, 1), 3, 4))
+  expect plan.spare_workers == ["c0", "s0"] and plan.spare_desks == 3 and plan.spare_booths == 4
+}
+
+test "a precinct gets its minimums even if nobody is expected" {
+  elm = Precinct { ..precinct("Elm", 0, [spanish(0)]), min_desks: 5, min_booths: 3 }
+  plan = allocate(election_of([elm], crew(3, 11, 2)))
+  [given] = plan.assignments else panic("there's one precinct")
+  expect given.desks == 5 and given.booths == 3 and plan.shortfalls.is_empty()
+  expect given.supervisors.size == 2 and given.clerks.size == 10
+  expect given.interpreters[0].workers == ["i0"]
+}
+
+test "the only supervisor opens the busier precinct, and the other is given nothing" {
+  plan =
+    allocate(election_of([precinct("Elm", 10, [spanish(5)]), precinct("Oak", 20)], crew(1, 4, 1)))
+  elm = plan.assignments[0]
+  expect elm.desks == 0 and elm.booths == 0 and elm.clerks.is_empty() and elm.waits is none
+  expect plan.shortfalls.map(short => short.need) == [:desks, :booths, :interpreter("Spanish")]
+  expect plan.shortfalls.all(
+    short => short.precinct == "Elm" and short.obstacle == :staff(:supervisor)
+  )
+}
+
+test "every precinct opens before any gets a second required desk" {
+  large = Precinct { ..precinct("Elm", 500), min_desks: 3 }
+  plan = allocate(election_of([large, precinct("Oak", 1)], crew(2, 8), desks: 2))
+  expect plan.assignments.map(given => given.desks) == [1, 1]
+  expect plan.shortfalls
+    == [Shortfall { precinct: "Elm", need: :desks, missing: 2, obstacle: :desks }]
+}
+
+test "the only interpreter goes where the most voters need one" {
+  precincts = [precinct("Elm", 200, [spanish(10)]), precinct("Oak", 20, [spanish(30)])]
+  plan = allocate(election_of(precincts, crew(2, 4, 1)))
+  expect plan.assignments.map(given => given.interpreters[0].workers.size) == [0, 1]
+  expect plan.shortfalls[0].obstacle == :staff(:interpreter("Spanish"))
+}
+
+test "the last required booth goes to the worse wait" {
+  precincts =
+    [precinct("Elm", 30), precinct("Oak", 50)].map(site => Precinct { ..site, min_booths: 2 })
+  plan = allocate(election_of(precincts, crew(2, 4), booths: 3))
+  expect plan.assignments.map(given => given.booths) == [1, 2]
+}
+
+test "a minimum that doesn't fit the room is reported" {
+  elm = Precinct { ..precinct("Elm", 10), room_m2: 14, min_booths: 5 }
+  expect allocate(election_of([elm], crew(1, 2))).shortfalls
+    == [Shortfall { precinct: "Elm", need: :booths, missing: 3, obstacle: :room }]
+}
+
+test "a supervisor who could go anywhere is kept for the remote precinct" {
+  remote = Precinct { ..precinct("Oak", 10), place: Place { x: 9000, y: 0 } }
+  local = Worker { ..worker("zed", [:supervisor]), max_travel_m: 1000 }
+  plan = allocate(election_of([precinct("Elm", 100), remote], crew(1, 4) + [local]))
+  expect plan.assignments.map(given => given.supervisors) == [["zed"], ["s0"]]
+}
+
+// The required stations at one precinct.
+data Required { desks: Int, booths: Int, languages: List<Text> }
+
+// Whether all of these could be had at once, worked out from the rules alone.
+fn is_possible(election: Election, wanted: [Required]) -> Bool {
+  rules = election.rules
+  var jobs = List<Job>()
+  for precinct, Required { desks, booths, languages } in wanted {
+    if desks * rules.desk_m2 + booths * rules.booth_m2 > election.precincts[precinct].room_m2 {
+      return false
+    }
+
+    for _ in 0..desks * rules.clerks_per_desk { jobs.push(Job { precinct, role: :clerk }) }
+    for _ in 0..desks.ceil_div(rules.desks_per_supervisor) {
+      jobs.push(Job { precinct, role: :supervisor })
+    }
+
+    for language in languages { jobs.push(Job { precinct, role: :interpreter(language) }) }
+  }
+
+  wanted.sum(site => site.desks) <= election.desks
+    and wanted.sum(site => site.booths) <= election.booths
+    and can_all_be_filled(election, jobs)
+}
+
+// What the plan gives toward the minimums, leaving out any extras.
+fn minimums_met(election: Election, plan: Plan) -> List<Required> {
+  List.filled_by(election.precincts.size, at => {
+    given = plan.assignments[at]
+    Required {
+      desks: min(given.desks, election.precincts[at].min_desks),
+      booths: min(given.booths, election.precincts[at].min_booths),
+      languages: given.interpreters
+        .filter(team => team.workers.size > 0)
+        .map(team => "{team.language}"),
+    }
+  })
+}
+
+test "there's a shortfall only if the minimums can't all be met" (seed: u32) {
+  election = random_election(seed)
+  everything = election.precincts.map(site => Required {
+    desks: site.min_desks,
+    booths: site.min_booths,
+    languages: site.languages.map(need => "{need.language}"),
+  })
+
+  expect allocate(election).shortfalls.is_empty() == is_possible(election, everything)
+}
+
+test "no shortfall could be eased by taking back every extra" (seed: u32) {
+  election = random_election(seed)
+  plan = allocate(election)
+  for shortfall in plan.shortfalls {
+    var wanted = minimums_met(election, plan)
+    at = election.precincts.find_where(site => site.id == shortfall.precinct)
+      else panic("a shortfall names a precinct")
+    edit site = wanted[at]
+    match shortfall.need {
+      :desks => site.desks += 1
+      :booths => site.booths += 1
+      :interpreter(language) => site.languages.push(language)
+    }
+
+    // Anything at a closed precinct needs it to open.
+    site.desks = max(site.desks, 1)
+    site.booths = max(site.booths, 1)
+    expect not is_possible(election, wanted)
+  }
+}
