@@ -16,21 +16,30 @@ type Planner {
   // For each precinct, the lines that can't grow. Nothing that's granted is ever taken back, so a
   // line that's blocked stays blocked.
   blocked: List<Map<Line, Obstacle>>,
+  first_obstacles: List<Obstacle?>,
 }
 
 // The election has to be valid and sorted.
 pub fn run(election: Election) -> Plan {
+  // Extras come only after the minimums have been served and their shortfalls listed.
+  claim before Planner.serve(_, stage) {
+    if stage is :extras { Planner.shortfalls returned _ }
+  }
+
   var planner = Planner {
     election,
     ledger: Ledger(election),
     roster: Roster(election),
     blocked: List.filled(election.precincts.size, Map()),
+    first_obstacles: List.filled(election.precincts.size, none),
   }
 
   planner.serve(:opening)
   planner.serve(:first_interpreters)
   planner.serve(:other_minimums)
-  planner.finish(planner.shortfalls())
+  shortfalls = planner.shortfalls()
+  planner.serve(:extras)
+  planner.finish(shortfalls)
 }
 
 // Grants or refuses requests until no precinct has any left for this stage.
@@ -90,6 +99,7 @@ fn Planner.note_refusal(
   request: Request,
   obstacle: Obstacle,
 ) {
+  if @first_obstacles[precinct] is none { @first_obstacles[precinct] = obstacle }
   if stage is :opening {
     for line in lines_of(@election.precincts[precinct]) { @blocked[precinct][line] = obstacle }
   } else if request.lines is [line] {
@@ -154,6 +164,7 @@ fn Planner.assignment(self, precinct: Size, staff: Map<Job, List<Name>>) -> Assi
       workers: holders(staff, precinct, :interpreter(need.language)),
     }),
     waits: @waits(precinct),
+    held_back_by: @first_obstacles[precinct],
   }
 }
 

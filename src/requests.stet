@@ -1,10 +1,10 @@
 // What each precinct asks for, and whose turn comes first.
 import ./election { Precinct, Rules }
 import ./setup { Line, Setup }
-import ./waits
+import ./waits { Seconds, Waits }
 
 // Each stage is finished at every precinct before the next one starts.
-pub type Stage = opening | first_interpreters | other_minimums
+pub type Stage = opening | first_interpreters | other_minimums | extras
 
 // One more station for each of these lines, all or nothing. Urgencies are only compared within a
 // stage.
@@ -55,6 +55,7 @@ pub fn for_stage(
     :opening => []
     :first_interpreters => for_first_interpreters(precinct, short)
     :other_minimums => for_other_minimums(precinct, setup, rules, short)
+    :extras => for_extras(precinct, setup, rules, lines)
   }
 }
 
@@ -80,4 +81,43 @@ fn for_other_minimums(
 ) -> List<Request> {
   now = waits.estimate(precinct, setup, rules)
   short.sorted_by(line => -now.at(line)).map(line => Request { lines: [line], urgency: now.worst })
+}
+
+// Asks only for what would shorten the worst wait, starting with the most relief for each station.
+fn for_extras(precinct: Precinct, setup: Setup, rules: Rules, lines: [Line]) -> List<Request> {
+  now = waits.estimate(precinct, setup, rules)
+  if now.worst <= rules.target_wait_seconds { return [] }
+  var helpful = List<Extra>()
+  for added in combinations(lines, now) {
+    relief = now.worst - waits.estimate(precinct, setup.extended(added), rules).worst
+    if relief > 0 { helpful.push(Extra { lines: added, relief }) }
+  }
+
+  helpful.sort_by(extra => (-extra.worth(), extra.lines.size))
+  helpful.map(extra => Request { lines: extra.lines, urgency: min(now.worst, extra.worth()) })
+}
+
+// `relief` is how much these stations would take off the worst wait.
+data Extra { lines: List<Line>, relief: Seconds }
+
+// A request is as urgent as the precinct's worst wait, but at most this many times the relief from
+// each of its stations. So a precinct that's stuck at check-in can't drain the supply of booths.
+const relief_weight = 50
+
+fn Extra.worth(self) -> Int { @relief * relief_weight / @lines.size }
+
+// Returns the sets of lines that are worth trying. One station at a time isn't enough: a new desk
+// may only move the line to the booths, and two languages may have equally long lines.
+fn combinations(lines: [Line], now: Waits) -> List<List<Line>> {
+  languages = lines.filter(line => line is :language(_)).sorted_by(line => -now.at(line))
+  var sets = languages.map(line => List.filled(1, line))
+  for count in 2..=languages.size { sets.push(copy languages[..count]) }
+  for equipment in lines.filter(line => line is :check_in | :voting) {
+    alone: List<Line> = [equipment]
+    together = sets.map(others => others + alone)
+    sets.push(alone)
+    sets.append(together)
+  }
+
+  sets
 }
