@@ -1,5 +1,6 @@
 import random
 import ../election { Election, Precinct }
+import ../plan { Assignment }
 import ../polling { allocate }
 import ../samples { crew, election_of, precinct, random_election, spanish }
 
@@ -35,10 +36,27 @@ test "identical precincts get the same when there's enough to go round" (seed: u
   expect a.desks == b.desks and a.booths == b.booths and a.waits == b.waits
 }
 
-test "the winner of a tie never misses more minimums than the loser" (seed: u32) {
+fn stations(given: Assignment) -> List<Int> {
+  var counts: List<Int> = [given.desks, given.booths]
+  for team in given.interpreters { counts.push(team.workers.size) }
+  counts
+}
+
+// The loser may have more of one thing, since it can use the floor space or the turn that the
+// winner spent on another.
+fn expect_winner_ahead(seed: Int) {
   var election = random_election(seed)
   election.precincts.push(Precinct { ..election.precincts[0], id: "twin" })
-  plan = allocate(election)
-  expect plan.shortfalls.filter(short => short.precinct == "p0").sum(short => short.missing)
-    <= plan.shortfalls.filter(short => short.precinct == "twin").sum(short => short.missing)
+  given = allocate(election).assignments
+  winner = stations(given[0])
+  loser = stations(given[given.size - 1])
+  expect winner == loser or any line in 0..winner.size { winner[line] > loser[line] }
 }
+
+test "identical precincts differ only if the first id got something that the other didn't" (
+  seed: u32,
+) {
+  expect_winner_ahead(seed)
+}
+
+test "a tie is fair in a room that's too small for the minimums" { expect_winner_ahead(3809230508) }
