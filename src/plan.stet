@@ -2,7 +2,7 @@
 import json { Json }
 import ./election { Name }
 import ./roles { Role }
-import ./waits { Waits }
+import ./waits { Seconds, Waits }
 
 // What there wasn't enough of.
 pub type Obstacle = room | desks | booths | staff(Role)
@@ -26,10 +26,19 @@ pub type Need = desks | booths | interpreter(Name)
 // A minimum that can't be met.
 pub data Shortfall is Json { precinct: Name, need: Need, missing: Size, obstacle: Obstacle }
 
+pub data Course is Json { worker: Name, role: Role }
+
+pub type Gain = opens | meets_minimum | cuts_wait_to(Seconds)
+
+// Something that a precinct was refused only because these workers lack a skill. Each suggestion
+// stands alone, so two of them may name the same worker.
+pub data Training is Json { precinct: Name, courses: List<Course>, gain: Gain }
+
 // Precincts and workers are in the order of their ids.
 pub data Plan is Json {
   assignments: List<Assignment>,
   shortfalls: List<Shortfall>,
+  training: List<Training>,  // The most useful comes first.
   spare_workers: List<Name>,
   spare_desks: Size,
   spare_booths: Size,

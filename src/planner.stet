@@ -1,11 +1,12 @@
 // Hands out stations one request at a time, the most urgent first.
 import ./election { Election, Name }
 import ./ledger { Ledger }
-import ./plan { Assignment, Interpreters, Need, Obstacle, Plan, Shortfall }
+import ./plan { Assignment, Course, Gain, Interpreters, Need, Obstacle, Plan, Shortfall, Training }
 import ./requests { Request, Stage, Turn, goes_before, lines_of }
 import ./roles { Role }
-import ./roster { Job, Roster }
+import ./roster { Job, Roster, Trainee }
 import ./setup { Line }
+import ./training
 import ./waits { Waits }
 
 type Planner {
@@ -17,7 +18,11 @@ type Planner {
   // line that's blocked stays blocked.
   blocked: List<Map<Line, Obstacle>>,
   first_obstacles: List<Obstacle?>,
+  suggestions: List<Training> = [],
 }
+
+// If there are trainees, training them would remove the obstacle.
+data Refusal { obstacle: Obstacle, trainees: List<Trainee> = [] }
 
 // The election has to be valid and sorted.
 pub fn run(election: Election) -> Plan {
@@ -49,8 +54,9 @@ fn Planner.serve(edit self, stage: Stage) {
   for precinct, wanted in pending { queue_up(edit turns, precinct, wanted) }
   while turns.pop(goes_before) is some(Turn { precinct, .. }) {
     request = pending[precinct].remove(0)
-    if @try_to_grant(precinct, request.lines) is some(obstacle) {
-      @note_refusal(stage, precinct, request, obstacle)
+    if @try_to_grant(precinct, request.lines) is some(refusal) {
+      @note_obstacle(stage, precinct, request.lines, refusal.obstacle)
+      @suggest_training(stage, precinct, request.lines, refusal.trainees)
       pending[precinct].retain(other => other.lines.all(line => not @blocked[precinct].has(line)))
     } else {
       pending[precinct] = @requests(stage, precinct)
@@ -72,39 +78,69 @@ fn Planner.requests(self, stage: Stage, precinct: Size) -> List<Request> {
 }
 
 // Opens a station for each of these lines, or changes nothing and says why.
-fn Planner.try_to_grant(edit self, precinct: Size, lines: [Line]) -> Obstacle? {
+fn Planner.try_to_grant(edit self, precinct: Size, lines: [Line]) -> Refusal? {
   // No station opens unless its precinct's hiring has just succeeded.
   claim before Ledger.grant(_, granted, _) { last Roster.hire(precinct: granted) returned none }
 
   if @ledger.shortage(precinct, lines) is some(shortage) {
-    return match shortage {
+    obstacle: Obstacle = match shortage {
       :room => :room
       :desks => :desks
       :booths => :booths
     }
+
+    return Refusal { obstacle }
   }
 
   site = @election.precincts[precinct]
   setup = @ledger.setups[precinct]
   crew = lines.flat_map(line => roles.roles_to_add(site, setup, line, @election.rules))
-  if @roster.hire(precinct, crew) is some(role) { return :staff(role) }
+  if @roster.hire(precinct, crew) is some(refused) {
+    return Refusal { obstacle: :staff(refused.role), trainees: refused.trainees }
+  }
+
   @ledger.grant(precinct, lines)
   none
 }
 
-fn Planner.note_refusal(
+fn Planner.note_obstacle(
   edit self,
   stage: Stage,
   precinct: Size,
-  request: Request,
+  lines: [Line],
   obstacle: Obstacle,
 ) {
   if @first_obstacles[precinct] is none { @first_obstacles[precinct] = obstacle }
   if stage is :opening {
     for line in lines_of(@election.precincts[precinct]) { @blocked[precinct][line] = obstacle }
-  } else if request.lines is [line] {
+  } else if lines is [line] {
     @blocked[precinct][line] = obstacle
   }
+}
+
+fn Planner.suggest_training(
+  edit self,
+  stage: Stage,
+  precinct: Size,
+  lines: [Line],
+  trainees: [Trainee],
+) {
+  if trainees.is_empty() { return }
+  site = @election.precincts[precinct]
+  gain: Gain = match stage {
+    :opening => :opens
+    :first_interpreters | :other_minimums => :meets_minimum
+    :extras => {
+      setup = @ledger.setups[precinct].extended(lines)
+      :cuts_wait_to(waits.estimate(site, setup, @election.rules).worst)
+    }
+  }
+
+  courses = trainees.map(trainee => {
+    Course { worker: @election.workers[trainee.worker].id, role: trainee.role }
+  })
+
+  @suggestions.push(Training { precinct: site.id, courses, gain })
 }
 
 fn Planner.shortfalls(self) -> List<Shortfall> {
@@ -142,8 +178,10 @@ fn Planner.finish(self, take shortfalls: List<Shortfall>) -> Plan {
     }
   }
 
+  assignments = List.filled_by(@election.precincts.size, precinct => @assignment(precinct, staff))
   Plan {
-    assignments: List.filled_by(@election.precincts.size, precinct => @assignment(precinct, staff)),
+    training: training.ranked(@suggestions, assignments),
+    assignments,
     shortfalls,
     spare_workers,
     spare_desks: @ledger.spare_desks,

@@ -1,5 +1,5 @@
 import random
-import ./election { Precinct, Worker }
+import ./election { Precinct, Skill, Worker }
 import ./samples { can_all_be_filled, can_do, election_of, precinct, random_election, worker }
 
 fn Roster.jobs(self) -> List<Job?> { List.filled_by(@post_of.size, worker => @job_of(worker)) }
@@ -34,22 +34,58 @@ test "a worker is moved to the precinct that nobody else can reach" {
 test "a crew that can't be completed leaves its workers free" {
   election = election_of([precinct("Elm", 10)], [worker("ann", [:clerk])])
   var roster = Roster(election)
-  expect roster.hire(0, [:clerk, :clerk]) == :clerk
+  expect roster.hire(0, [:clerk, :clerk]) == Refusal { role: :clerk, trainees: [] }
   expect roster.jobs() == [none]
   expect roster.hire(0, [:clerk]) is none
+}
+
+test "a clerk is a trainee for supervisor only if someone can take their desk" {
+  remote = Precinct { ..precinct("Oak", 10), place: Place { x: 5000, y: 0 } }
+  workers = [worker("ann", [:clerk]), Worker { ..worker("bo", [:clerk]), max_travel_m: 100 }]
+  election = election_of([precinct("Elm", 10), remote], workers)
+  var roster = Roster(election)
+  expect roster.hire(0, [:clerk]) is none
+  expect roster.hire(1, [:supervisor])?.trainees == [Trainee { worker: 0, role: :supervisor }]
+  expect roster.hire(0, [:clerk]) is none
+  expect roster.hire(1, [:supervisor]) == Refusal { role: :supervisor, trainees: [] }
+}
+
+test "training a clerk would release the only interpreter from a desk" {
+  workers = [worker("ann", [:clerk, :interpreter], ["Spanish"]), worker("bo", [])]
+  election = election_of([precinct("Elm", 10)], workers)
+  var roster = Roster(election)
+  expect roster.hire(0, [:clerk]) is none
+  expect roster.hire(0, [:interpreter("Spanish")])?.trainees
+    == [Trainee { worker: 1, role: :clerk }]
 }
 
 const some_roles: List<Role> = [:clerk, :clerk, :supervisor, :interpreter("Spanish")]
 
 test "a crew is refused only when no arrangement could fill it" (seed: u32) {
   election = random_election(seed)
+  var all_trained = copy election
+  for edit person in all_trained.workers { person.skills = copy Skill.all }
   var roster = Roster(election), filled = List<Job>(), rng = random.new(seed)
   for _ in 0..25 {
     precinct = rng.below(election.precincts.size)
     crew = rng.sample(some_roles, 1 + rng.below(3))
     wanted = filled + crew.map(role => Job { precinct, role })
     before = roster.jobs()
-    is_hired = roster.hire(precinct, crew) is none
+    refusal = roster.hire(precinct, crew)
+    if refusal is some(Refusal { trainees, .. }) and not trainees.is_empty() {
+      var trained = copy election
+      for trainee in trainees {
+        trained.workers[trainee.worker].skills.push(trainee.role.skill())
+      }
+
+      expect can_all_be_filled(trained, wanted)
+    }
+
+    if refusal is some(Refusal { trainees: [], .. }) {
+      expect not can_all_be_filled(all_trained, wanted)
+    }
+
+    is_hired = refusal is none
     expect is_hired == can_all_be_filled(election, wanted)
     if is_hired { filled = wanted } else { expect roster.jobs() == before }
   }
