@@ -1,11 +1,16 @@
 // The library's entry point. It takes an Election and returns a Plan, and uses no ports.
+import ./audit
 import ./election { Election, Problem }
 import ./plan { Plan }
 import ./planner
 
 pub fn allocate(election: Election) -> Plan fails Problem uses nothing {
+  claim if succeeds { audit.fault(election, result) is none }
+
   election.validate()
 
   // From here on, the order of the input can't affect anything.
-  planner.run(election.sorted())
+  plan = planner.run(election.sorted())
+  if audit.fault(election, plan) is some(fault) { panic("the plan failed its audit: {fault.name}") }
+  plan
 }
