@@ -5,13 +5,15 @@ import json
 import system
 import ./election { Election }
 import ./polling
+import ./report
 
 // Shares poll workers, check-in desks and voting booths among precincts.
 data Options {
   file: cli.FileOrDash?,  // the election, as JSON (default: standard input)
+  as_json: Bool,          // print the plan as JSON
 }
 
-Options is cli.Cli { file as "FILE" }
+Options is cli.Cli { file as "FILE", as_json as "--json" }
 
 const bad_input = 2
 const lost_output = 3
@@ -28,7 +30,7 @@ fn main() -> u8 {
   options = cli.read<Options>("polling") catch e { return cli.report(e) }
   election = read_election(options.file) catch e { return report_error(bad_input, "{e}") }
   plan = polling.allocate(election) catch e { return report_error(bad_input, "{e}") }
-  output = "{json.encode(plan)}\n"
+  output = if options.as_json { "{json.encode(plan)}\n" } else { report.text(plan) }
   io.with_stdout(add => add(output)) catch e {
     return report_error(lost_output, "the output is incomplete: {e}")
   }

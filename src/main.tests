@@ -1,5 +1,6 @@
 // These tests run the real main on a simulated machine.
 import server/scenarios { CommandResult, run_command }
+import ./plan { Plan }
 
 const village = """
   \{"desks": 1, "booths": 2,
@@ -22,9 +23,17 @@ fn refusal(message: Str) -> CommandResult {
 test "the election comes from a file or from standard input" with scenarios {
   with_tool(() => {
     from_file = run_command("village.json")
-    expect from_file.exit_code == 0 and from_file.stdout.contains(`"clerks":["bo","cy"]`)
+    expect from_file.exit_code == 0 and from_file.stdout.contains("Elm clerks: bo, cy\n")
     expect run_command("", input: village) == from_file
     expect run_command("-", input: village) == from_file
+  })
+}
+
+test "the plan's JSON reads back as what the library returns" with scenarios {
+  with_tool(() => {
+    output = run_command("--json village.json").stdout
+    expect output.contains(`"clerks":["bo","cy"]`)
+    expect json.decode<Plan>(output) == polling.allocate(json.decode<Election>(village))
   })
 }
 

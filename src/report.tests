@@ -1,0 +1,37 @@
+import ./polling { allocate }
+import ./samples { crew, election_of, precinct, spanish, worker }
+
+test "a closed precinct and a missing interpreter stand out" {
+  precincts = [precinct("Elm", 30, [spanish(9)]), precinct("Oak", 10)]
+  plan = allocate(election_of(precincts, crew(1, 5), desks: 2, booths: 2))
+  expect text(plan) == """
+    Longest expected waits, in minutes
+    Precinct  Desks  Booths  Check-in  Voting  Interpreter   Worst  Short of
+    Elm           2       2       0.2     4.5      missing     4.7  Spanish interpreters
+    Oak           0       0         -       -            -  closed  supervisors
+
+    Minimums that can't be met
+      Elm lacks 1 Spanish interpreter: not enough Spanish interpreters
+      Oak lacks 1 desk: not enough supervisors
+      Oak lacks 1 booth: not enough supervisors
+
+    Training that would help (each line stands alone)
+      Oak: train c4 as supervisor, so that it can open
+
+    Staff
+      Elm supervisors: s0
+      Elm clerks: c0, c1, c2, c3
+
+    Spare
+      0 desks and 0 booths
+      workers: c4
+
+    Ties go to the precinct whose id comes first in byte order.
+
+    """
+}
+
+test "an id can't add a line to the report" {
+  plan = allocate(election_of([], [worker("ann\nStaff\u{1b}", [])]))
+  expect text(plan).contains("workers: ann\u{fffd}Staff\u{fffd}\n")
+}
