@@ -40,7 +40,18 @@ pub type Roster {
 
   // Workers whom no chain can release, now or later. Skipping them keeps refusals quick.
   tied_up: Pools = Pools {},
+  bottlenecks: Deque<Bottleneck> = Deque(),  // The newest comes first.
 }
+
+// No more than `spare` of these workers can ever be found for new posts that draw only on them.
+// Without this, one leftover clerk would send every precinct that needs two on a long search.
+type Bottleneck { pool: Pool, workers: BitSet, spare: Size }
+
+// Every crew is compared with each of these. Forgetting one only costs another search.
+const bottlenecks_kept = 32
+
+// The posts that have been filled for a crew so far, and the moves that it took.
+type Attempt { filled: List<Size> = [], moves: List<Move> = [] }
 
 // The post that a worker had before a move, so that it can be undone.
 type Move { worker: Size, from: Size? }
@@ -74,27 +85,64 @@ pub fn Roster.job_of(self, worker: Size) -> Job? { @posts[try @post_of[worker]].
 
 // Fills all of these jobs at a precinct. If it can't, it changes nobody's job, and says why.
 pub fn Roster.hire(edit self, precinct: Size, roles: [Role]) -> Refusal? {
-  var moves = List<Move>(), unfilled = List<Size>()
-  for role in roles {
-    post = @post_for(Job { precinct, role })
-    if unfilled.last() == post or not @fill(post, :trained, edit moves) { unfilled.push(post) }
+  crew: List<Size> = roles.map(role => @post_for(Job { precinct, role }))
+  var attempt = Attempt {}
+  short =
+    @known_shortage(crew, :trained) else @fill_all(crew, :trained, edit attempt) else return none
+  trainees = @find_trainees(crew, edit attempt)
+  @undo(attempt.moves)
+  Refusal { role: @posts[short].job.role, trainees }
+}
+
+// Fills as much of the rest of a crew as it can, and returns the first post that it couldn't fill.
+fn Roster.fill_all(edit self, crew: [Size], pool: Pool, edit attempt: Attempt) -> Size? {
+  var short: Size? = none
+  for post in Set.of(crew) {
+    for _ in attempt.filled.count(each => each == post)..crew.count(each => each == post) {
+      if @fill(post, pool, edit attempt) { continue }
+      short = short else post
+      break
+    }
   }
 
-  if unfilled.is_empty() { return none }
-  trainees = @find_trainees(unfilled, edit moves)
-  @undo(moves)
-  Refusal { role: @posts[unfilled[0]].job.role, trainees }
+  short
+}
+
+// Returns a post that can't be filled, if the crew needs too many workers from a known bottleneck.
+fn Roster.known_shortage(self, crew: [Size], pool: Pool) -> Size? {
+  for bottleneck in @bottlenecks {
+    if bottleneck.pool != pool { continue }
+    inside = crew.filter(post => @draws_only_on(post, pool, bottleneck.workers))
+    if inside.size > bottleneck.spare { return inside[bottleneck.spare] }
+  }
+
+  none
+}
+
+fn Roster.draws_only_on(self, post: Size, pool: Pool, workers: BitSet) -> Bool {
+  workers.has_all(@posts[post].candidates.of(pool))
+}
+
+// Notes that a search found all of these workers busy at posts that nobody else could take. Undoing
+// the attempt can only release as many of them as it added to those posts.
+fn Roster.note_dead_end(edit self, pool: Pool, take workers: BitSet, attempt: Attempt) {
+  spare = attempt.filled.count(post => @draws_only_on(post, pool, workers))
+  if spare == 0 {
+    @tied_up.of(pool) = workers
+    return
+  }
+
+  @bottlenecks.push_front(Bottleneck { pool, workers, spare })
+  if @bottlenecks.size > bottlenecks_kept { _ = @bottlenecks.pop_back() }
 }
 
 // Fills the rest of a crew as if everyone were trained, and returns those who would have to be.
 // They may be anywhere along a chain, as when a new clerk releases an interpreter from a desk.
-fn Roster.find_trainees(edit self, unfilled: [Size], edit moves: List<Move>) -> List<Trainee> {
-  for post in unfilled {
-    if not @fill(post, :trainable, edit moves) { return [] }
-  }
-
+fn Roster.find_trainees(edit self, crew: [Size], edit attempt: Attempt) -> List<Trainee> {
+  if @known_shortage(crew, :trainable) is not none { return [] }
+  if @fill_all(crew, :trainable, edit attempt) is not none { return [] }
   var trainees = List<Trainee>()
-  for Move { worker, .. } in moves {
+  for Move { worker, .. } in attempt.moves {
     post = @posts[@post_of[worker] else panic("a worker who was moved has a post")]
     if not post.candidates.trained.has(worker) {
       trainees.push_unique(Trainee { worker, role: post.job.role })
@@ -121,15 +169,19 @@ fn Roster.post_for(edit self, job: Job) -> Size {
 
 // Adds one worker to a post, by the shortest chain of moves, and returns whether there was one. At
 // each link, it prefers someone who's trained.
-fn Roster.fill(edit self, post: Size, pool: Pool, edit moves: List<Move>) -> Bool {
+fn Roster.fill(edit self, post: Size, pool: Pool, edit attempt: Attempt) -> Bool {
   pools = Pool.all[..=Int(pool)]
   var vacancies: List<Vacancy> = [Vacancy { post, link: none }]
   var reached = BitSet.of([post]), seen = copy @tied_up.of(pool), next = 0
   while next < vacancies.size {
-    vacant = @posts[vacancies[next].post]
+    current = next
+    next += 1
+    vacant = @posts[vacancies[current].post]
+    if seen.has_all(vacant.candidates.of(pool)) { continue }
     for source in pools {
       if @nearest_free(vacant.candidates.of(source), vacant.place) is some(worker) {
-        @move_along(vacancies, next, worker, edit moves)
+        @move_along(vacancies, current, worker, edit attempt.moves)
+        attempt.filled.push(post)
         return true
       }
 
@@ -139,16 +191,13 @@ fn Roster.fill(edit self, post: Size, pool: Pool, edit moves: List<Move>) -> Boo
       for holder in unseen.iter() {
         held = @post_of[holder] else panic("none of these candidates is free")
         if reached.add(held) {
-          vacancies.push(Vacancy { post: held, link: Link { holder, earlier: next } })
+          vacancies.push(Vacancy { post: held, link: Link { holder, earlier: current } })
         }
       }
     }
-
-    next += 1
   }
 
-  // After a move, some of these workers may be released when it's undone.
-  if moves.is_empty() { @tied_up.of(pool) = seen }
+  @note_dead_end(pool, seen, attempt)
   false
 }
 
