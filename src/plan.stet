@@ -17,8 +17,8 @@ pub data Assignment is Json {
   supervisors: List<Name>,
   clerks: List<Name>,
   interpreters: List<Interpreters>,
-  waits: Waits?,            // This is none for a precinct that can't open.
-  held_back_by: Obstacle?,  // Why the first thing that the precinct was refused couldn't be had.
+  waits: Waits?,                 // This is none for a precinct that can't open.
+  held_back_by: List<Obstacle>,  // Why its requests were refused, from the first to the last.
 }
 
 pub type Need = desks | booths | interpreter(Name)

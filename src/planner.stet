@@ -17,7 +17,7 @@ type Planner {
   // For each precinct, the lines that can't grow. Nothing that's granted is ever taken back, so a
   // line that's blocked stays blocked.
   blocked: List<Map<Line, Obstacle>>,
-  first_obstacles: List<Obstacle?>,
+  obstacles: List<List<Obstacle>>,
   suggestions: List<Training> = [],
 }
 
@@ -36,7 +36,7 @@ pub fn run(election: Election) -> Plan {
     ledger: Ledger(election),
     roster: Roster(election),
     blocked: List.filled(election.precincts.size, Map()),
-    first_obstacles: List.filled(election.precincts.size, none),
+    obstacles: List.filled(election.precincts.size, []),
   }
 
   planner.serve(:opening)
@@ -110,7 +110,7 @@ fn Planner.note_obstacle(
   lines: [Line],
   obstacle: Obstacle,
 ) {
-  if @first_obstacles[precinct] is none { @first_obstacles[precinct] = obstacle }
+  @obstacles[precinct].push_unique(obstacle)
   if stage is :opening {
     for line in lines_of(@election.precincts[precinct]) { @blocked[precinct][line] = obstacle }
   } else if lines is [line] {
@@ -202,7 +202,7 @@ fn Planner.assignment(self, precinct: Size, staff: Map<Job, List<Name>>) -> Assi
       workers: holders(staff, precinct, :interpreter(need.language)),
     }),
     waits: @waits(precinct),
-    held_back_by: @first_obstacles[precinct],
+    held_back_by: @obstacles[precinct],
   }
 }
 

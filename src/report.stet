@@ -45,7 +45,7 @@ fn summary(assignments: [Assignment]) -> Text {
   for given in assignments {
     var row: List<Text> = [given.precinct, "{given.desks}", "{given.booths}"]
     row.append(wait_cells(given))
-    if given.held_back_by is some(obstacle) { row.push(obstacle_name(obstacle)) }
+    row.push(given.held_back_by.map(obstacle_name).join(", "))
     rows.push(row)
   }
 

@@ -7,7 +7,7 @@ test "a closed precinct and a missing interpreter stand out" {
   expect text(plan) == """
     Longest expected waits, in minutes
     Precinct  Desks  Booths  Check-in  Voting  Interpreter   Worst  Short of
-    Elm           2       2       0.2     4.5      missing     4.7  Spanish interpreters
+    Elm           2       2       0.2     4.5      missing     4.7  Spanish interpreters, booths, desks
     Oak           0       0         -       -            -  closed  supervisors
 
     Minimums that can't be met

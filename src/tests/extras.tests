@@ -49,7 +49,7 @@ test "a desk and a booth are added together when neither helps alone" {
   // A desk and a booth each take a minute, and the room has space for two of each.
   elm = Precinct { ..precinct("Elm", 6000), contests: 0, room_m2: 18 }
   given = allocate(election_of([elm], crew(1, 8))).assignments[0]
-  expect given.desks == 2 and given.booths == 2 and given.held_back_by == :room
+  expect given.desks == 2 and given.booths == 2 and given.held_back_by == [:room]
 }
 
 test "two languages with equal lines both get another interpreter" {
@@ -68,7 +68,7 @@ test "a spare interpreter goes to the longer wait" {
 test "a fifth desk waits for a second supervisor, who goes to the worst wait" {
   plan = allocate(election_of([precinct("Elm", 300), precinct("Oak", 450)], crew(3, 40)))
   expect plan.assignments.map(given => given.desks) == [4, 8]
-  expect plan.assignments[0].held_back_by == :staff(:supervisor)
+  expect plan.assignments[0].held_back_by[0] == :staff(:supervisor)
 }
 
 test "a precinct that's stuck at check-in doesn't drain the booths" {
@@ -81,7 +81,7 @@ test "a precinct that's stuck at check-in doesn't drain the booths" {
 test "extras stop at the target wait" {
   election = election_of([precinct("Elm", 100)], crew(9, 40))
   plan = allocate(Election { ..election, rules: Rules { target_wait_seconds: 600 } })
-  expect 200 < worst(plan.assignments[0]) <= 600 and plan.assignments[0].held_back_by is none
+  expect 200 < worst(plan.assignments[0]) <= 600 and plan.assignments[0].held_back_by.is_empty()
   expect plan.spare_booths > allocate(election).spare_booths
 }
 
