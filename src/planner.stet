@@ -26,7 +26,10 @@ data Refusal { obstacle: Obstacle, trainees: List<Trainee> = [] }
 
 // The election has to be valid and sorted.
 pub fn run(election: Election) -> Plan {
-  // Extras come only after the minimums have been served and their shortfalls listed.
+  // No station opens unless its precinct's hiring has just succeeded.
+  claim before Ledger.grant(_, granted, _) { last Roster.hire(precinct: granted) returned none }
+
+  // Extras come only after the shortfalls are listed, which panics if any minimum is unsettled.
   claim before Planner.serve(_, stage) {
     if stage is :extras { Planner.shortfalls returned _ }
   }
@@ -79,9 +82,6 @@ fn Planner.requests(self, stage: Stage, precinct: Size) -> List<Request> {
 
 // Opens a station for each of these lines, or changes nothing and says why.
 fn Planner.try_to_grant(edit self, precinct: Size, lines: [Line]) -> Refusal? {
-  // No station opens unless its precinct's hiring has just succeeded.
-  claim before Ledger.grant(_, granted, _) { last Roster.hire(precinct: granted) returned none }
-
   if @ledger.shortage(precinct, lines) is some(shortage) {
     obstacle: Obstacle = match shortage {
       :room => :room

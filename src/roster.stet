@@ -12,7 +12,7 @@ pub data Job { precinct: Size, role: Role }
 
 pub data Trainee { worker: Size, role: Role }
 
-// `role` is the first that couldn't be filled. If the trainees learned their roles, the whole crew
+// `role` is one that couldn't be filled. If the trainees learned their roles, the whole crew
 // could be. There are none if no training would be enough.
 pub data Refusal { role: Role, trainees: List<Trainee> }
 

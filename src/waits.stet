@@ -76,6 +76,7 @@ fn whole_seconds(seconds: F64) -> Seconds {
 
 pub fn estimate(precinct: Precinct, setup: Setup, rules: Rules) -> Waits {
   require setup.is_open(), setup.interpreters.size == precinct.languages.size
+  require precinct.languages.all(need => need.voters <= precinct.voters())
 
   ballot_seconds = rules.booth_seconds + rules.contest_seconds * precinct.contests
   var check_in = Queue(rules.check_in_seconds, setup.desks)
