@@ -26,3 +26,19 @@ SPEC.md is a brief, so these were decided here. The owner may want other answers
 5. Extras go to the worst wait that they can relieve, and never where they wouldn't shorten it.
 6. Precincts with identical needs are separated only by the published tie-break, never by the order
    of the input.
+
+## Other rules that a user would notice
+- A precinct that can't open gets nothing at all, and each of its minimums is reported with the reason
+  that it couldn't open.
+- A precinct opens even if it has no interpreter for a language. Its waits then leave out the line
+  for that interpreter, and the report marks it "missing".
+- A listed language gets an interpreter even if no voter is expected to need one.
+- A job goes to the nearest free worker, and then to the first id. A later move may send someone
+  farther, but never beyond their limit.
+- Training is suggested where a request was refused though the room, the equipment and the people
+  were there. Those people may since have been given less urgent jobs, or used for other suggestions.
+  A suggestion doesn't always name the fewest people, and never has anyone learn a language.
+- Ids and languages that differ only in case or surrounding space count as the same, so two such ids
+  are refused.
+- An election is one day of up to 24 hours, and the lines are served to the end after it closes.
+  Hourly arrivals, contests, areas, minimums and the rules' times and ratios go up to 65,535.

@@ -1,3 +1,125 @@
 # Polling Place Resources
 
 Shares poll workers, check-in desks and voting booths among precincts by their worst expected wait.
+It meets each precinct's minimums, hands out what's left where it shortens the worst wait, and
+reports the assignments, the waits and where more training would help.
+
+## The command
+
+    stet build
+    tmp/main examples/riverton.json           # a report
+    tmp/main --json examples/riverton.json    # the same plan as JSON, with waits in seconds, by hour
+
+The report begins like this, and then lists each precinct's staff and what's spare.
+
+    Longest expected waits, in minutes
+    Precinct  Desks  Booths  Check-in  Voting  Interpreter  Worst  Short of
+    Campus        3      15       6.0     1.7      missing    7.6  Korean interpreters, clerks, booths
+    Downtown      4      28      23.4     2.5          3.2   26.6  supervisors, Spanish interpreters
+    Harbor        3      10       0.9    39.3         39.4   40.4  Spanish interpreters, floor space
+    Hillside      1       7      10.4     0.3            -   10.8  clerks, booths
+    Quarry        1       2       0.5     1.7            -    2.2
+
+    Minimums that can't be met
+      Campus lacks 1 Korean interpreter: not enough Korean interpreters
+
+    Training that would help (each line stands alone)
+      Campus: train jin as Korean interpreter, toward a minimum
+      Harbor: train gil as Spanish interpreter, to cut its worst wait to 30.2 minutes
+
+With no file it reads standard input. It exits with 0 when it prints a plan, even one with
+shortfalls, with 2 for bad input, and with 3 if the output was lost.
+
+## The library
+
+`polling.allocate` takes an `Election` (src/election.stet) and returns a `Plan` (src/plan.stet). It
+does no input or output. From another module in src/:
+
+```stet
+import ./election { Election }
+import ./polling
+
+pub fn closed_precincts(election: Election) -> List<Text> {
+  plan = polling.allocate(election)
+  plan.assignments.filter(given => given.waits is none).map(given => "{given.precinct}")
+}
+```
+
+`waits.estimate` gives the waits for any setup that you want to try by hand.
+
+## The input
+
+An election has `desks`, `booths`, `precincts`, `workers` and, if you like, `rules`. Every number is
+whole, and an unknown field is refused.
+
+| A precinct | |
+|-|-|
+| `id`, `place` | Its name, and `{"x", "y"}` in metres on any flat map, such as UTM |
+| `arrivals` | The voters expected in each hour of the day |
+| `contests`, `room_m2` | The length of its ballot, and its usable floor space |
+| `languages` | Optional. Each has a `language`, and how many of the day's `voters` need an interpreter for it |
+| `min_desks`, `min_booths` | Optional. Both are 1 unless you say more |
+
+| A worker | |
+|-|-|
+| `id`, `home` | Their name, and a place on the same map |
+| `skills` | Any of `clerk`, `supervisor` and `interpreter` |
+| `speaks` | Optional. An interpreter needs both the skill and the language |
+| `max_travel_m` | Optional. The farthest they'll go, in a straight line |
+
+| A rule | Default |
+|-|-|
+| `clerks_per_desk`, `desks_per_supervisor` | 2 and 4 |
+| `check_in_seconds`, `interpreting_seconds` | 60 and 300 for each voter |
+| `booth_seconds`, `contest_seconds` | 60, plus 15 for each contest |
+| `desk_m2`, `booth_m2` | 6 and 3 |
+| `target_wait_seconds` | 0. A precinct gets no more extras once its worst wait is within this |
+
+The defaults are placeholders. Replace them with your office's own measurements.
+
+## How it decides
+
+Each stage is finished everywhere before the next begins.
+
+1. **Opening.** Each precinct gets one staffed desk and one booth, or nothing. The most voters go first.
+2. **First interpreters.** One for each listed language, first where the most voters need it.
+3. **Other minimums,** one desk or booth at a time, to the worst wait.
+4. **Extras.** The precinct with the worst wait gets the desk, booth, interpreter or combination that
+   takes the most off that wait for each one added. If that would save less than a fiftieth of its
+   wait, the precinct ranks as if its wait were fifty times the saving.
+
+**The tie-break:** at every stage, a tie goes to the precinct whose id comes first in byte order, so
+"10" comes before "9", and "Z" before "a".
+
+Workers are moved between jobs whenever that lets another job be filled. Desks and booths are never
+taken back, so the plan isn't always the best possible: a full room may hold a desk where two booths
+would have done a little better.
+
+A wait is the expected time in line of a voter who arrives at the worst moment, through check-in and
+then for a booth and any interpreter. src/waits.stet describes the model.
+
+## What's proved, checked and tested
+
+**Proved**
+- The ledger of equipment never gives out more desks or booths than there are, loses none, and
+  overfills no room.
+- The crew that's asked for with a new desk has its clerks, and a supervisor whenever one is due. The
+  ledger only opens a station if the latest hiring at that precinct succeeded.
+- Of two turns, the more urgent goes first, and a tie goes to the earlier precinct. Working out the
+  urgencies, and sorting the precincts by id, are only tested.
+
+**Checked on every call.** If one of these were broken, the program would stop with no plan.
+- Every worker is listed exactly once, in a job that they're qualified for and can reach, or as spare.
+- The desks and booths add up to the supply and fit their rooms, and every desk has its staff.
+- Every minimum is met or reported, and none is unsettled when the first extra is handed out.
+
+**Only tested**
+- A minimum is only reported if it can't be met without undoing another, and no single spare station
+  could still shorten a wait that's above the target. Both are compared with a separate matching
+  algorithm, on random towns.
+- Extras go to the worst wait, the order of the input changes nothing, and ties go as published.
+- The suggested training would fill the jobs that it says.
+- The waits. On a sample precinct they're within two minutes and a tenth of a voter-by-voter
+  simulation. They haven't been compared with a real election.
+- A county with 5,000 precincts and 30,000 workers, which takes a few seconds. The slowest case
+  found at that size, with just two untrained workers left to suggest everywhere, takes 40 seconds.

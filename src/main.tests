@@ -1,5 +1,5 @@
 // These tests run the real main on a simulated machine.
-import server/scenarios { CommandResult, run_command }
+import server/scenarios { CommandResult, run_command, write_file }
 import ./plan { Plan }
 
 const village = """
@@ -26,6 +26,16 @@ test "the election comes from a file or from standard input" with scenarios {
     expect from_file.exit_code == 0 and from_file.stdout.contains("Elm clerks: bo, cy\n")
     expect run_command("", input: village) == from_file
     expect run_command("-", input: village) == from_file
+  })
+}
+
+const riverton: [u8] = embed "../examples/riverton.json"
+const riverton_report: [u8] = embed "../examples/riverton.txt"
+
+test "the README's example" with scenarios {
+  with_tool(() => {
+    write_file("riverton.json", riverton)
+    expect run_command("riverton.json") == CommandResult { stdout: riverton_report.utf8_lossy() }
   })
 }
 

@@ -1,0 +1,34 @@
+Longest expected waits, in minutes
+Precinct  Desks  Booths  Check-in  Voting  Interpreter  Worst  Short of
+Campus        3      15       6.0     1.7      missing    7.6  Korean interpreters, clerks, booths
+Downtown      4      28      23.4     2.5          3.2   26.6  supervisors, Spanish interpreters
+Harbor        3      10       0.9    39.3         39.4   40.4  Spanish interpreters, floor space
+Hillside      1       7      10.4     0.3            -   10.8  clerks, booths
+Quarry        1       2       0.5     1.7            -    2.2
+
+Minimums that can't be met
+  Campus lacks 1 Korean interpreter: not enough Korean interpreters
+
+Training that would help (each line stands alone)
+  Campus: train jin as Korean interpreter, toward a minimum
+  Harbor: train gil as Spanish interpreter, to cut its worst wait to 30.2 minutes
+
+Staff
+  Campus supervisors: ada
+  Campus clerks: cal, flo, oli, quin, tess, zoe
+  Downtown supervisors: ben
+  Downtown clerks: eli, gil, gus, max, nia, uma, vic, wen
+  Downtown Korean interpreters: cho
+  Downtown Spanish interpreters: lea, pia, raul
+  Harbor supervisors: dev
+  Harbor clerks: abe, bea, ed, hana, xia, yan
+  Harbor Spanish interpreters: sol
+  Hillside supervisors: fay
+  Hillside clerks: jin, kai
+  Quarry supervisors: ida
+  Quarry clerks: dot, hal
+
+Spare
+  2 desks and 0 booths
+
+Ties go to the precinct whose id comes first in byte order.
