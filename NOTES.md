@@ -1,37 +1,39 @@
 # Notes
 
 ## Open questions
-SPEC.md is a brief, so these were decided here. The owner may want other answers.
-
-- **What is a precinct's required minimum?** One desk, one booth and one interpreter for each
-  language that it lists. A precinct can ask for more desks and booths, as local law may.
-- **What is a desk's required staff?** Two clerks, and a supervisor for every four desks or part of
-  four. The office can change both numbers. Nobody does two jobs, so a supervisor who speaks Spanish
-  doesn't also count as the Spanish interpreter.
-- **Who goes without when the minimums can't all be met?** Opening a precinct comes first, then
-  first interpreters, then the other minimums. A voter with no desk or no interpreter has no wait to
-  compare, so those two go first where they serve the most voters. That can open one large precinct
-  with people who could have opened two small ones.
-- **What is the tie-break?** The precinct whose id comes first in byte order. An office that wants a
-  lottery can put the drawn number at the front of each id.
-- **Does the worst wait always win?** Not for an extra that would barely help. Otherwise a precinct
-  that's stuck for hours at check-in would take every booth to save a few seconds.
+None.
 
 ## Rules that must always hold
-1. Nobody is given two jobs, and no desk or booth is promised to two precincts.
-2. No desk opens without its clerks and a supervisor.
+1. Nobody is given two jobs, and no desk or booth is promised to two precincts. So a supervisor who
+   speaks Spanish doesn't also count as the Spanish interpreter.
+2. No desk opens without its staff: two clerks, and a supervisor for every four desks or part of four.
+   The office can change both numbers.
 3. Nobody is given a job that they aren't trained for or can't travel to, and no room is overfilled.
 4. No extra is handed out until every minimum is met or reported as impossible, and a minimum is
    only called impossible if no rearranging of the workers could meet it without undoing another.
-5. Extras go to the worst wait that they can relieve, and never where they wouldn't shorten it.
-6. Precincts with identical needs are separated only by the published tie-break, never by the order
-   of the input.
+5. Extras go to the worst wait that they can shorten, of any group at any precinct, and never where
+   they'd shorten no group's wait. There's a group for each language that has an interpreter at the
+   precinct, and one for everyone else. A group with no voters has no wait.
+6. An extra that would save less than a fiftieth of a group's wait ranks as if that wait were fifty
+   times the saving. Otherwise voters who are stuck for hours at check-in would take every booth to
+   save a few seconds.
+7. No desk, booth or interpreter stays spare if it could be placed, with its staff, where it shortens
+   some group's wait that's above the target.
+8. Precincts with identical needs are separated only by the published tie-break, never by the order
+   of the input. A tie goes to the id that comes first in byte order, so an office that wants a
+   lottery can put the drawn number at the front of each id.
+9. A precinct's minimum is one desk, one booth and one interpreter for each language that it lists.
+   It can ask for more desks and booths, as local law may.
+10. When the minimums can't all be met, opening a precinct comes first, then first interpreters, then
+    the other minimums. A voter with no desk or no interpreter has no wait to compare, so those two go
+    first where they serve the most voters. That can open one large precinct with people who could
+    have opened two small ones.
 
 ## Other rules that a user would notice
 - A precinct that can't open gets nothing at all, and each of its minimums is reported with the reason
   that it couldn't open.
 - A precinct opens even if it has no interpreter for a language. Its waits then leave out the line
-  for that interpreter, and the report marks it "missing".
+  for that interpreter, those voters are grouped with everyone else, and the report marks it "missing".
 - A listed language gets an interpreter even if no voter is expected to need one.
 - A job goes to the nearest free worker, and then to the first id. A later move may send someone
   farther, but never beyond their limit.

@@ -14,10 +14,10 @@ The report begins like this, and then lists each precinct's staff and what's spa
 
     Longest expected waits, in minutes
     Precinct  Desks  Booths  Check-in  Voting  Interpreter  Worst  Short of
-    Campus        3      15       6.0     1.7      missing    7.6  Korean interpreters, clerks, booths
-    Downtown      4      28      23.4     2.5          3.2   26.6  supervisors, Spanish interpreters
+    Campus        3      13       6.0     5.1      missing   11.0  Korean interpreters, booths, clerks
+    Downtown      4      31      23.4     1.0          3.2   26.6  supervisors, Spanish interpreters, Korean interpreters, booths
     Harbor        3      10       0.9    39.3         39.4   40.4  Spanish interpreters, floor space
-    Hillside      1       7      10.4     0.3            -   10.8  clerks, booths
+    Hillside      1       6      10.4     0.5            -   11.0  clerks, booths
     Quarry        1       2       0.5     1.7            -    2.2
 
     Minimums that can't be met
@@ -73,7 +73,7 @@ whole, and an unknown field is refused.
 | `check_in_seconds`, `interpreting_seconds` | 60 and 300 for each voter |
 | `booth_seconds`, `contest_seconds` | 60, plus 15 for each contest |
 | `desk_m2`, `booth_m2` | 6 and 3 |
-| `target_wait_seconds` | 0. A precinct gets no more extras once its worst wait is within this |
+| `target_wait_seconds` | 0. No more extras go to a group of voters once its worst wait is within this |
 
 The defaults are placeholders. Replace them with your office's own measurements.
 
@@ -84,9 +84,14 @@ Each stage is finished everywhere before the next begins.
 1. **Opening.** Each precinct gets one staffed desk and one booth, or nothing. The most voters go first.
 2. **First interpreters.** One for each listed language, first where the most voters need it.
 3. **Other minimums,** one desk or booth at a time, to the worst wait.
-4. **Extras.** The precinct with the worst wait gets the desk, booth, interpreter or combination that
-   takes the most off that wait for each one added. If that would save less than a fiftieth of its
-   wait, the precinct ranks as if its wait were fifty times the saving.
+4. **Extras.** The group with the worst wait, at any precinct, gets the desk, booth, interpreter or
+   combination that takes the most off that wait for each one added. If that would save less than a
+   fiftieth of its wait, the group ranks as if its wait were fifty times the saving. An extra that
+   shortens no group's wait stays spare.
+
+**Groups:** a precinct has one for each language that has an interpreter there, and one for everyone
+else. Each has its own worst wait, through all the lines that its voters stand in, and a group with
+no voters has none. The report's "Worst" is the longest of them.
 
 **The tie-break:** at every stage, a tie goes to the precinct whose id comes first in byte order, so
 "10" comes before "9", and "Z" before "a".
@@ -115,9 +120,11 @@ then for a booth and any interpreter. src/waits.stet describes the model.
 
 **Only tested**
 - A minimum is only reported if it can't be met without undoing another, and no single spare station
-  could still shorten a wait that's above the target. Both are compared with a separate matching
-  algorithm, on random towns.
-- Extras go to the worst wait, the order of the input changes nothing, and ties go as published.
+  could still shorten any group's wait that's above the target. Both are compared with a separate
+  matching algorithm, on random towns.
+- Extras go to the worst wait of any group that they can shorten. That's compared with a slow model,
+  on random towns.
+- The order of the input changes nothing, and ties go as published.
 - The suggested training would fill the jobs that it says.
 - The waits. On a sample precinct they're within two minutes and a tenth of a voter-by-voter
   simulation. They haven't been compared with a real election.

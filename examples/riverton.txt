@@ -1,9 +1,9 @@
 Longest expected waits, in minutes
 Precinct  Desks  Booths  Check-in  Voting  Interpreter  Worst  Short of
-Campus        3      15       6.0     1.7      missing    7.6  Korean interpreters, clerks, booths
-Downtown      4      28      23.4     2.5          3.2   26.6  supervisors, Spanish interpreters
+Campus        3      13       6.0     5.1      missing   11.0  Korean interpreters, booths, clerks
+Downtown      4      31      23.4     1.0          3.2   26.6  supervisors, Spanish interpreters, Korean interpreters, booths
 Harbor        3      10       0.9    39.3         39.4   40.4  Spanish interpreters, floor space
-Hillside      1       7      10.4     0.3            -   10.8  clerks, booths
+Hillside      1       6      10.4     0.5            -   11.0  clerks, booths
 Quarry        1       2       0.5     1.7            -    2.2
 
 Minimums that can't be met

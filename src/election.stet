@@ -22,7 +22,7 @@ pub data Rules is Json {
   contest_seconds: Positive = 15,
   desk_m2: Positive = 6,
   booth_m2: Positive = 3,
-  target_wait_seconds: u32 = 0,  // A precinct whose worst wait is within this gets no more extras.
+  target_wait_seconds: u32 = 0,  // A group whose worst wait is within this asks for no more extras.
 }
 
 // `voters` is how many of the day's voters need an interpreter for this language.

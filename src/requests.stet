@@ -1,7 +1,8 @@
 // What each precinct asks for, and whose turn comes first.
 import ./election { Precinct, Rules }
+import ./groups
 import ./setup { Line, Setup }
-import ./waits { Seconds, Waits }
+import ./waits { Seconds }
 
 // Each stage is finished at every precinct before the next one starts.
 pub type Stage = opening | first_interpreters | other_minimums | extras
@@ -83,37 +84,40 @@ fn for_other_minimums(
   short.sorted_by(line => -now.at(line)).map(line => Request { lines: [line], urgency: now.worst })
 }
 
-// Asks only for what would shorten the worst wait, starting with the most relief for each station.
+// Asks only for what would shorten some group's wait, starting with the most urgent, and then with
+// the most relief for each station.
 fn for_extras(precinct: Precinct, setup: Setup, rules: Rules, lines: [Line]) -> List<Request> {
-  now = waits.estimate(precinct, setup, rules)
-  if now.worst <= rules.target_wait_seconds { return [] }
   var helpful = List<Extra>()
-  for added in combinations(lines, now) {
-    relief = now.worst - waits.estimate(precinct, setup.extended(added), rules).worst
-    if relief > 0 { helpful.push(Extra { lines: added, relief }) }
+  for group in groups.at(precinct, setup) {
+    wait = group.worst_wait(precinct, setup, rules)
+    if wait <= rules.target_wait_seconds { continue }
+    for added in combinations(group.lines().filter(line => lines.has(line))) {
+      relief = wait - group.worst_wait(precinct, setup.extended(added), rules)
+      if relief > 0 { helpful.push(Extra { lines: added, wait, relief }) }
+    }
   }
 
-  helpful.sort_by(extra => (-extra.worth(), extra.lines.size))
-  helpful.map(extra => Request { lines: extra.lines, urgency: min(now.worst, extra.worth()) })
+  helpful.sort_by(extra => (-extra.urgency(), -extra.worth(), extra.lines.size))
+  helpful.map(extra => Request { lines: extra.lines, urgency: extra.urgency() })
 }
 
-// `relief` is how much these stations would take off the worst wait.
-data Extra { lines: List<Line>, relief: Seconds }
+// `relief` is how much these stations would take off one group's `wait`.
+data Extra { lines: List<Line>, wait: Seconds, relief: Seconds }
 
-// A request is as urgent as the precinct's worst wait, but at most this many times the relief from
+// A request is as urgent as the wait that it shortens, but at most this many times the relief from
 // each of its stations. So a precinct that's stuck at check-in can't drain the supply of booths.
 const relief_weight = 50
 
 fn Extra.worth(self) -> Int { @relief * relief_weight / @lines.size }
 
-// Returns the sets of lines that are worth trying. One station at a time isn't enough: a new desk
-// may only move the line to the booths, and two languages may have equally long lines.
-fn combinations(lines: [Line], now: Waits) -> List<List<Line>> {
-  languages = lines.filter(line => line is :language(_)).sorted_by(line => -now.at(line))
-  var sets = languages.map(line => List.filled(1, line))
-  for count in 2..=languages.size { sets.push(copy languages[..count]) }
-  for equipment in lines.filter(line => line is :check_in | :voting) {
-    alone: List<Line> = [equipment]
+fn Extra.urgency(self) -> Int { min(@wait, @worth()) }
+
+// Returns every set of one or more of these lines. One station at a time isn't enough, since a new
+// desk may only move the line to the booths.
+fn combinations(lines: [Line]) -> List<List<Line>> {
+  var sets = List<List<Line>>()
+  for line in lines {
+    alone: List<Line> = [line]
     together = sets.map(others => others + alone)
     sets.push(alone)
     sets.append(together)

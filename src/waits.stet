@@ -1,6 +1,6 @@
 // Estimates how long voters stand in line.
 //
-// The day's voters are followed in groups, one for each five minutes of arrivals. A group waits at
+// The day's voters are followed in batches, one for each five minutes of arrivals. A batch waits at
 // check-in and then for a booth. Those who need an interpreter keep their place in the line for the
 // booths while they wait for one. Each line is a pointwise stationary fluid queue, which covers
 // both the backlog of a rush and the lines that form by chance when there's capacity to spare.
@@ -28,8 +28,8 @@ pub fn Waits.at(self, line: Line) -> Seconds {
   }
 }
 
-const groups_per_hour = 12
-const group_seconds = 3600.0 / F64(groups_per_hour)
+const batches_per_hour = 12
+const batch_seconds = 3600.0 / F64(batches_per_hour)
 
 // `gap` is the time between two voters leaving while every station is busy.
 type Queue { gap: F64, wait: F64 = 0.0, longest: F64 = 0.0 }
@@ -38,7 +38,7 @@ fn Queue.new(service_seconds: Int, stations: Int) -> Queue {
   Queue { gap: F64(service_seconds) / F64(stations) }
 }
 
-// Takes in a group that joins over `span` seconds, and returns how long its last voter waits.
+// Takes in a batch that joins over `span` seconds, and returns how long its last voter waits.
 //
 // With a wait of w, the stations are busy for w / (gap + w) of the time. So the new wait solves
 // w = backlog - span * w / (gap + w), which is a quadratic.
@@ -84,14 +84,14 @@ pub fn estimate(precinct: Precinct, setup: Setup, rules: Rules) -> Waits {
   var languages = language_queues(precinct, setup, rules)
   var by_hour = List<Seconds>(), worst: Seconds = 0
   for hourly in precinct.arrivals {
-    voters = F64(hourly) / F64(groups_per_hour)
+    voters = F64(hourly) / F64(batches_per_hour)
     var longest = 0.0
-    for _ in 0..groups_per_hour {
+    for _ in 0..batches_per_hour {
       wait_before = check_in.wait
-      at_desk = check_in.join(voters, group_seconds)
+      at_desk = check_in.join(voters, batch_seconds)
 
-      // A growing line at check-in spreads the group out, and a shrinking one bunches it up.
-      span = group_seconds + check_in.wait - wait_before
+      // A growing line at check-in spreads the batch out, and a shrinking one bunches it up.
+      span = batch_seconds + check_in.wait - wait_before
       var inside = voting.join(voters, span)
       for edit language in languages {
         if edit language is some(line) {
