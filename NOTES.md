@@ -40,6 +40,10 @@ None.
 - Training is suggested where a request was refused though the room, the equipment and the people
   were there. Those people may since have been given less urgent jobs, or used for other suggestions.
   A suggestion doesn't always name the fewest people, and never has anyone learn a language.
+- Training for an extra is only suggested if it would cut the precinct's worst wait, which may take
+  interpreters for several languages. The wait that it promises is for the stations that the precinct
+  had when it was refused, so later extras can make the real one much shorter.
+- "Short of" names whatever was refused to any group there, even one that doesn't have the worst wait.
 - Ids and languages that differ only in case or surrounding space count as the same, so two such ids
   are refused.
 - An election is one day of up to 24 hours, and the lines are served to the end after it closes.

@@ -58,8 +58,12 @@ fn Planner.serve(edit self, stage: Stage) {
   while turns.pop(goes_before) is some(Turn { precinct, .. }) {
     request = pending[precinct].remove(0)
     if @try_to_grant(precinct, request.lines) is some(refusal) {
-      @note_obstacle(stage, precinct, request.lines, refusal.obstacle)
       @suggest_training(stage, precinct, request.lines, refusal.trainees)
+      if stage is :extras and not refusal.trainees.is_empty() {
+        @suggest_joint_training(precinct, request.lines)
+      }
+
+      @note_obstacle(stage, precinct, request.lines, refusal.obstacle)
       pending[precinct].retain(other => other.lines.all(line => not @blocked[precinct].has(line)))
     } else {
       pending[precinct] = @requests(stage, precinct)
@@ -76,8 +80,11 @@ fn queue_up(edit turns: Heap<Turn>, precinct: Size, wanted: [Request]) {
 
 fn Planner.requests(self, stage: Stage, precinct: Size) -> List<Request> {
   site = @election.precincts[precinct]
-  lines = lines_of(site).filter(line => not @blocked[precinct].has(line))
-  requests.for_stage(stage, site, @ledger.setups[precinct], @election.rules, lines)
+  requests.for_stage(stage, site, @ledger.setups[precinct], @election.rules, @unblocked(precinct))
+}
+
+fn Planner.unblocked(self, precinct: Size) -> List<Line> {
+  lines_of(@election.precincts[precinct]).filter(line => not @blocked[precinct].has(line))
 }
 
 // Opens a station for each of these lines, or changes nothing and says why.
@@ -141,6 +148,18 @@ fn Planner.suggest_training(
   })
 
   @suggestions.push(Training { precinct: site.id, courses, gain })
+}
+
+// An extra is for one group, but training is for the precinct's worst wait, which may take
+// interpreters for several languages at once.
+fn Planner.suggest_joint_training(edit self, precinct: Size, refused: [Line]) {
+  site = @election.precincts[precinct]
+  setup = @ledger.setups[precinct]
+  sets = requests.with_other_languages(site, setup, @election.rules, refused, @unblocked(precinct))
+  for lines in sets {
+    refusal = @try_to_grant(precinct, lines) else panic("a part of this has just been refused")
+    @suggest_training(:extras, precinct, lines, refusal.trainees)
+  }
 }
 
 fn Planner.shortfalls(self) -> List<Shortfall> {

@@ -1,4 +1,4 @@
-import ../election { Election, Place, Worker }
+import ../election { Election, LanguageNeed, Place, Worker }
 import ../plan { Course, Training }
 import ../polling { allocate }
 import ../samples { crew, election_of, precinct, random_election, spanish, worker }
@@ -62,6 +62,31 @@ test "a second supervisor would cut the wait at least as far as promised" {
 test "the training that saves the most time comes first" {
   plan = allocate(election_of([precinct("Elm", 250), precinct("Oak", 400)], crew(2, 19)))
   expect plan.training.map(training => training.precinct) == ["Oak", "Elm"]
+}
+
+fn two_languages(korean_voters: u32, spanish_voters: u32, others: [Worker]) -> Election {
+  korean = LanguageNeed { language: "Korean", voters: korean_voters }
+  workers = crew(1, 8, 1) + [worker("k0", [:interpreter], ["Korean"])] + others
+  election_of([precinct("Elm", 50, [korean, spanish(spanish_voters)])], workers)
+}
+
+test "two languages with long lines are both in the suggestion that cuts the worst wait most" {
+  speakers = [worker("ann", [], ["Korean"]), worker("bo", [], ["Spanish"])]
+  election = two_languages(90, each(89, 90, 91), speakers)
+  plan = allocate(election)
+  training = plan.training.first() else panic("there's a suggestion")
+  :cuts_wait_to(promised) = training.gain else panic("the minimums are met")
+  expect training.courses.map(course => course.worker).sorted() == ["ann", "bo"]
+  expect plan.training.count(other => other.courses.size == 2) == 1
+  expect plan.assignments[0].waits is some(now) and now.worst > promised
+  expect allocate(after(training, election)).assignments[0].waits is some(then)
+    and then.worst <= promised
+}
+
+test "training that wouldn't cut the precinct's worst wait isn't suggested" {
+  plan = allocate(two_languages(110, 80, [worker("bo", [], ["Spanish"])]))
+  expect plan.assignments[0].held_back_by.has(:staff(:interpreter("Spanish")))
+  expect plan.training.is_empty()
 }
 
 fn follow_first_suggestion(seed: Int) {
