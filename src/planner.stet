@@ -151,7 +151,7 @@ fn Planner.suggest_training(
 }
 
 // An extra is for one group, but training is for the precinct's worst wait, which may take
-// interpreters for several languages at once.
+// interpreters for several languages at once. This has to come before the refused line is blocked.
 fn Planner.suggest_joint_training(edit self, precinct: Size, refused: [Line]) {
   site = @election.precincts[precinct]
   setup = @ledger.setups[precinct]
