@@ -1,8 +1,10 @@
 // Checks a finished plan against the election as it was given. It reads only what the caller will
-// see, and knows nothing of how the plan was made.
-import ./election { Election, Name, Precinct, Rules, Worker }
+// see, and shares no function with the planner, so that one slip can't get past both.
+import unicode
+import ./election { Election, Name, Place, Precinct, Rules, Worker }
 import ./plan { Assignment, Need, Plan }
-import ./roles { Role, can_reach, is_qualified }
+import ./promises
+import ./roles { Role }
 
 pub type Fault =
   | precinct_not_listed_once
@@ -67,7 +69,30 @@ fn has_required_staff(given: Assignment, rules: Rules) -> Bool {
 
 fn has_suitable_staff(given: Assignment, precinct: Precinct, workers: Map<Name, Worker>) -> Bool {
   staff(given)
-    .all(((id, role)) => is_qualified(workers[id], role) and can_reach(workers[id], precinct.place))
+    .all(((id, role)) => may_work_as(workers[id], role) and may_go_to(workers[id], precinct.place))
+}
+
+fn may_work_as(worker: Worker, role: Role) -> Bool {
+  claim result == promises.is_trained_for(worker, role)
+
+  match role {
+    :supervisor => worker.skills.has(:supervisor)
+    :clerk => worker.skills.has(:clerk)
+    :interpreter(language) => {
+      wanted = unicode.name_key(language)
+      worker.skills.has(:interpreter)
+        and worker.speaks.any(spoken => unicode.name_key(spoken) == wanted)
+    }
+  }
+}
+
+fn may_go_to(worker: Worker, place: Place) -> Bool {
+  claim result == promises.is_within_limit(worker, place)
+
+  limit = worker.max_travel_m else return true
+  east = i128(place.x - worker.home.x)
+  north = i128(place.y - worker.home.y)
+  east * east + north * north <= i128(limit) * i128(limit)
 }
 
 fn fits_room(given: Assignment, precinct: Precinct, rules: Rules) -> Bool {

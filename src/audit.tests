@@ -53,6 +53,29 @@ test "a worker who's untrained or too far away is caught" {
   }) == :unsuitable_worker
 }
 
+test "a clerk or an interpreter who lacks the skill is caught, whatever else they have" {
+  expect fault_in_town((edit election) => election.workers[2].skills = [:supervisor, :interpreter])
+    == :unsuitable_worker
+  expect fault_in_town((edit election) => election.workers[7].skills = [:supervisor, :clerk])
+    == :unsuitable_worker
+}
+
+test "a language counts however it's typed, and another doesn't" {
+  expect fault_in_town((edit election) => election.workers[7].speaks = [" SPANISH"]) is none
+  expect fault_in_town((edit election) => election.workers[7].speaks = ["Korean"])
+    == :unsuitable_worker
+}
+
+test "a worker may go exactly as far as their limit, in a straight line" {
+  limit = each(499, 500, u32.max_value())
+  found = fault_in_town((edit election) => {
+    election.workers[0].home = Place { x: 300, y: -400 }
+    election.workers[0].max_travel_m = limit
+  })
+
+  expect found == if limit == 499 { :unsuitable_worker } else { none }
+}
+
 test "a shortfall that's hidden or made up is caught" {
   expect fault_in_plan((edit plan) => plan.shortfalls.clear()) == :minimum_misreported
   expect fault_in_town((edit election) => election.precincts[0].min_desks = 2)

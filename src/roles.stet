@@ -2,6 +2,7 @@
 import json { Json }
 import unicode
 import ./election { Name, Place, Precinct, Rules, Skill, Worker }
+import ./promises
 import ./setup { Line, Setup }
 
 pub type Role = supervisor | clerk | interpreter(Name)
@@ -23,6 +24,8 @@ pub fn could_learn(worker: Worker, role: Role) -> Bool {
 }
 
 pub fn is_qualified(worker: Worker, role: Role) -> Bool {
+  claim result == promises.is_trained_for(worker, role)
+
   worker.skills.has(role.skill()) and could_learn(worker, role)
 }
 
@@ -31,6 +34,8 @@ pub fn squared_distance(a: Place, b: Place) -> Int {
 }
 
 pub fn can_reach(worker: Worker, place: Place) -> Bool {
+  claim result == promises.is_within_limit(worker, place)
+
   limit = worker.max_travel_m else return true
   u64(squared_distance(worker.home, place)) <= u64(limit) * u64(limit)
 }
