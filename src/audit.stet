@@ -10,7 +10,11 @@ pub type Fault =
   | precinct_not_listed_once
   | worker_not_listed_once
   | equipment_miscounted
+  | closed_but_supplied
+  | waits_misreported
   | desk_without_staff
+  | surplus_staff
+  | wrong_languages
   | unsuitable_worker
   | room_overfilled
   | minimum_misreported
@@ -35,19 +39,52 @@ pub fn fault(election: Election, plan: Plan) -> Fault? {
 
   precincts = Map.of(election.precincts, precinct => (precinct.id, precinct))
   workers = Map.of(election.workers, worker => (worker.id, worker))
-  reported = Map.of(plan.shortfalls, short => ((short.precinct, short.need), short.missing))
   for given in plan.assignments {
-    precinct = precincts[given.precinct]
-    if not has_required_staff(given, election.rules) { return :desk_without_staff }
-    if not has_suitable_staff(given, precinct, workers) { return :unsuitable_worker }
-    if not fits_room(given, precinct, election.rules) { return :room_overfilled }
-    for (need, missing) in gaps(given, precinct) {
-      if (reported.get((precinct.id, need)) else 0) != max(missing, 0) {
-        return :minimum_misreported
-      }
+    if fault_at(precincts[given.precinct], given, workers, election.rules) is some(found) {
+      return found
     }
   }
 
+  unmet = plan.assignments.flat_map(given => unmet_minimums(given, precincts[given.precinct]))
+  reported = plan.shortfalls.map(short => Gap {
+    precinct: short.precinct,
+    need: short.need,
+    missing: short.missing,
+  })
+
+  if reported.size != unmet.size or Set.of(reported) != Set.of(unmet) {
+    return :minimum_misreported
+  }
+
+  none
+}
+
+fn fault_at(
+  precinct: Precinct,
+  given: Assignment,
+  workers: Map<Name, Worker>,
+  rules: Rules,
+) -> Fault? {
+  is_open = given.desks > 0 and given.booths > 0
+  if not is_open and (given.desks > 0 or given.booths > 0 or not staff(given).is_empty()) {
+    return :closed_but_supplied
+  }
+
+  if is_open == (given.waits is none) { return :waits_misreported }
+  clerks = given.desks * rules.clerks_per_desk
+  supervisors = given.desks.ceil_div(rules.desks_per_supervisor)
+  if given.clerks.size < clerks or given.supervisors.size < supervisors {
+    return :desk_without_staff
+  }
+
+  if given.clerks.size > clerks or given.supervisors.size > supervisors { return :surplus_staff }
+  if given.interpreters.map(team => team.language)
+      != precinct.languages.map(need => need.language).sorted() {
+    return :wrong_languages
+  }
+
+  if not has_suitable_staff(given, precinct, workers) { return :unsuitable_worker }
+  if not fits_room(given, precinct, rules) { return :room_overfilled }
   none
 }
 
@@ -60,11 +97,6 @@ fn staff(given: Assignment) -> List<(Name, Role)> {
   }
 
   staff
-}
-
-fn has_required_staff(given: Assignment, rules: Rules) -> Bool {
-  given.clerks.size >= given.desks * rules.clerks_per_desk
-    and given.supervisors.size * rules.desks_per_supervisor >= given.desks
 }
 
 fn has_suitable_staff(given: Assignment, precinct: Precinct, workers: Map<Name, Worker>) -> Bool {
@@ -99,15 +131,21 @@ fn fits_room(given: Assignment, precinct: Precinct, rules: Rules) -> Bool {
   given.desks * rules.desk_m2 + given.booths * rules.booth_m2 <= precinct.room_m2
 }
 
-// Returns each minimum, and how far the assignment is below it.
-fn gaps(given: Assignment, precinct: Precinct) -> List<(Need, Int)> {
-  var gaps = List<(Need, Int)>()
-  gaps.push((:desks, precinct.min_desks - given.desks))
-  gaps.push((:booths, precinct.min_booths - given.booths))
-  for need in precinct.languages {
-    teams = given.interpreters.filter(team => team.language == need.language)
-    gaps.push((:interpreter(need.language), 1 - teams.sum(team => team.workers.size)))
+// How far a precinct is below one of its minimums.
+data Gap { precinct: Name, need: Need, missing: Int }
+
+fn unmet_minimums(given: Assignment, precinct: Precinct) -> List<Gap> {
+  var gaps: List<Gap> = [
+    Gap { precinct: precinct.id, need: :desks, missing: precinct.min_desks - given.desks },
+    Gap { precinct: precinct.id, need: :booths, missing: precinct.min_booths - given.booths },
+  ]
+  for team in given.interpreters {
+    gaps.push(Gap {
+      precinct: precinct.id,
+      need: :interpreter(team.language),
+      missing: 1 - team.workers.size,
+    })
   }
 
-  gaps
+  gaps.filter(gap => gap.missing > 0)
 }

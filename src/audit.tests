@@ -1,6 +1,7 @@
 import ./election { Place }
+import ./plan { Interpreters }
 import ./polling { allocate }
-import ./samples { crew, election_of, precinct, spanish }
+import ./samples { crew, election_of, precinct, spanish, worker }
 
 // Oak has no interpreter, and one clerk is spare.
 fn town() -> Election {
@@ -41,6 +42,53 @@ test "a desk without its clerks or its supervisor is caught" {
   expect fault_in_plan((edit plan) => {
     plan.spare_workers.push(plan.assignments[0].supervisors.remove(0))
   }) == :desk_without_staff
+}
+
+test "a clerk or a supervisor too many is caught" {
+  expect fault_in_plan((edit plan) => plan.assignments[1].clerks.push(plan.spare_workers.remove(0)))
+    == :surplus_staff
+  var election = town(), plan = allocate(town())
+  election.workers.push(worker("zed", [:supervisor]))
+  plan.assignments[1].supervisors.push("zed")
+  expect fault(election, plan) == :surplus_staff
+}
+
+test "a closed precinct that holds anything is caught" {
+  // There's no supervisor, so Elm stays closed.
+  election = election_of([precinct("Elm", 50, [spanish(20)])], crew(0, 1, 1))
+  var plan = allocate(election)
+  expect plan.spare_workers == ["c0", "i0"]
+  edit elm = plan.assignments[0]
+  match each("desk", "booth", "clerk", "interpreter") {
+    "desk" => {
+      elm.desks += 1
+      plan.spare_desks -= 1
+    }
+    "booth" => {
+      elm.booths += 1
+      plan.spare_booths -= 1
+    }
+    "clerk" => elm.clerks.push(plan.spare_workers.remove(0))
+    else => elm.interpreters[0].workers.push(plan.spare_workers.remove(1))
+  }
+
+  expect fault(election, plan) == :closed_but_supplied
+}
+
+test "a precinct has waits if it's open, and only then" {
+  expect fault_in_plan((edit plan) => plan.assignments[0].waits = none) == :waits_misreported
+  election = Election { ..town(), desks: 1 }
+  var plan = allocate(election)
+  plan.assignments[1].waits = plan.assignments[0].waits
+  expect fault(election, plan) == :waits_misreported
+}
+
+test "interpreters for a language that isn't listed, or no mention of one that is, are caught" {
+  expect fault_in_town((edit election) => election.precincts[0].languages = []) == :wrong_languages
+  expect fault_in_plan((edit plan) => plan.assignments[1].interpreters = []) == :wrong_languages
+  expect fault_in_plan((edit plan) => {
+    plan.assignments[0].interpreters.push(Interpreters { language: "Spanish", workers: [] })
+  }) == :wrong_languages
 }
 
 test "a worker who's untrained or too far away is caught" {
@@ -84,4 +132,19 @@ test "a shortfall that's hidden or made up is caught" {
     plan.shortfalls.push(plan.shortfalls[0])
     plan.shortfalls[1].precinct = "Elm"
   }) == :minimum_misreported
+}
+
+test "a shortfall that's repeated, miscounted or for nothing in the election is caught" {
+  expect fault_in_plan((edit plan) => {
+    plan.shortfalls.push(plan.shortfalls[0])
+    edit added = plan.shortfalls[1]
+    match each("repeated", "precinct", "language") {
+      "precinct" => added.precinct = "Yew"
+      "language" => added.need = :interpreter("Korean")
+      else => {}
+    }
+  }) == :minimum_misreported
+
+  expect fault_in_plan((edit plan) => plan.shortfalls[0].missing = each(0, 2))
+    == :minimum_misreported
 }
