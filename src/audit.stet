@@ -19,15 +19,24 @@ pub type Fault =
   | room_overfilled
   | minimum_misreported
 
+// Finds the election's workers by their ids.
+type Directory { all: [Worker], by_id: Map<Name, Worker> }
+  claim every id, worker in @by_id { worker.id == id and @all.has(worker) }
+
+fn Directory.new(all: [Worker]) -> Directory {
+  Directory { all, by_id: Map.of(all, worker => (worker.id, worker)) }
+}
+
 // Returns the first rule that the plan breaks, if any.
 pub fn fault(election: Election, plan: Plan) -> Fault? {
+  claim if result is none { promises.are_kept(election, plan) }
+
   planned = plan.assignments.map(given => given.precinct)
   if planned.sorted() != election.precincts.map(precinct => precinct.id).sorted() {
     return :precinct_not_listed_once
   }
 
-  listed =
-    plan.assignments.flat_map(given => staff(given).map(((id, _)) => id)) + plan.spare_workers
+  listed = plan.assignments.flat_map(staff) + plan.spare_workers
   if listed.sorted() != election.workers.map(worker => worker.id).sorted() {
     return :worker_not_listed_once
   }
@@ -38,11 +47,19 @@ pub fn fault(election: Election, plan: Plan) -> Fault? {
   }
 
   precincts = Map.of(election.precincts, precinct => (precinct.id, precinct))
-  workers = Map.of(election.workers, worker => (worker.id, worker))
-  for given in plan.assignments {
+  workers = Directory(election.workers)
+  prove workers.all == election.workers
+  for at, given in plan.assignments {
+    invariant every done in plan.assignments[..at] { promises.are_kept_at(election, done) }
+
     if fault_at(precincts[given.precinct], given, workers, election.rules) is some(found) {
       return found
     }
+
+    spec precinct = precincts[given.precinct]
+    prove promises.suits(given, precinct, election)
+    prove precinct.id == given.precinct and election.precincts.has(precinct)
+    prove promises.are_kept_at(election, given)
   }
 
   unmet = plan.assignments.flat_map(given => unmet_minimums(given, precincts[given.precinct]))
@@ -59,12 +76,7 @@ pub fn fault(election: Election, plan: Plan) -> Fault? {
   none
 }
 
-fn fault_at(
-  precinct: Precinct,
-  given: Assignment,
-  workers: Map<Name, Worker>,
-  rules: Rules,
-) -> Fault? {
+fn fault_at(precinct: Precinct, given: Assignment, workers: Directory, rules: Rules) -> Fault? {
   is_open = given.desks > 0 and given.booths > 0
   if not is_open and (given.desks > 0 or given.booths > 0 or not staff(given).is_empty()) {
     return :closed_but_supplied
@@ -83,25 +95,29 @@ fn fault_at(
     return :wrong_languages
   }
 
-  if not has_suitable_staff(given, precinct, workers) { return :unsuitable_worker }
+  if not has_suitable_staff(given, precinct.place, workers) { return :unsuitable_worker }
   if not fits_room(given, precinct, rules) { return :room_overfilled }
   none
 }
 
-fn staff(given: Assignment) -> List<(Name, Role)> {
-  var staff = List<(Name, Role)>()
-  for id in given.supervisors { staff.push((id, :supervisor)) }
-  for id in given.clerks { staff.push((id, :clerk)) }
-  for team in given.interpreters {
-    for id in team.workers { staff.push((id, :interpreter(team.language))) }
-  }
+fn staff(given: Assignment) -> List<Name> {
+  claim result == promises.staff_of(given)
 
-  staff
+  given.supervisors + given.clerks + given.interpreters.flat_map(team => team.workers)
 }
 
-fn has_suitable_staff(given: Assignment, precinct: Precinct, workers: Map<Name, Worker>) -> Bool {
-  staff(given)
-    .all(((id, role)) => may_work_as(workers[id], role) and may_go_to(workers[id], precinct.place))
+fn has_suitable_staff(given: Assignment, place: Place, workers: Directory) -> Bool {
+  are_suitable(given.supervisors, :supervisor, place, workers)
+    and are_suitable(given.clerks, :clerk, place, workers)
+    and given.interpreters.all(
+      team => are_suitable(team.workers, :interpreter(team.language), place, workers)
+    )
+}
+
+fn are_suitable(ids: [Name], role: Role, place: Place, workers: Directory) -> Bool {
+  claim if result { promises.can_all_serve(ids, role, place, workers.all) }
+
+  ids.all(id => may_work_as(workers.by_id[id], role) and may_go_to(workers.by_id[id], place))
 }
 
 fn may_work_as(worker: Worker, role: Role) -> Bool {

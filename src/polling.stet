@@ -3,9 +3,11 @@ import ./audit
 import ./election { Election, Problem }
 import ./plan { Plan }
 import ./planner
+import ./promises
 
 pub fn allocate(election: Election) -> Plan fails Problem uses nothing {
   claim if succeeds { audit.fault(election, result) is none }
+  claim if succeeds { promises.are_kept(election, result) }
 
   election.validate()
 

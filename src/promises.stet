@@ -1,7 +1,8 @@
 // The rules that a plan has to keep, as terms for claims. They're written from NOTES.md, and call
 // none of the code that they judge.
 import unicode
-import ./election { Place, Worker }
+import ./election { Election, Name, Place, Precinct, Rules, Worker }
+import ./plan { Assignment, Plan }
 import ./roles { Role }
 
 pub spec fn is_within_limit(worker: Worker, place: Place) -> Bool {
@@ -18,4 +19,72 @@ pub spec fn is_trained_for(worker: Worker, role: Role) -> Bool {
     :interpreter(language) => worker.skills.has(:interpreter)
       and any spoken in worker.speaks { unicode.name_key(spoken) == unicode.name_key(language) }
   }
+}
+
+pub spec fn staff_of(given: Assignment) -> [Name] {
+  given.supervisors + given.clerks + given.interpreters.flat_map(team => team.workers)
+}
+
+// Each worker has one job or is spare, and the plan names nobody else.
+pub spec fn lists_workers_once(election: Election, plan: Plan) -> Bool {
+  listed = plan.assignments.flat_map(given => staff_of(given)) + plan.spare_workers
+  is_permutation(listed, election.workers.map(worker => worker.id))
+}
+
+pub spec fn lists_precincts_once(election: Election, plan: Plan) -> Bool {
+  listed = plan.assignments.map(given => given.precinct)
+  is_permutation(listed, election.precincts.map(precinct => precinct.id))
+}
+
+pub spec fn uses_equipment_once(election: Election, plan: Plan) -> Bool {
+  plan.assignments.sum(given => given.desks) + plan.spare_desks == election.desks
+    and plan.assignments.sum(given => given.booths) + plan.spare_booths == election.booths
+}
+
+// Every desk has its clerks and a supervisor, and nobody could be spared.
+pub spec fn has_exact_staff(given: Assignment, rules: Rules) -> Bool {
+  supervised = given.supervisors.size * rules.desks_per_supervisor
+  given.clerks.size == given.desks * rules.clerks_per_desk
+    and given.desks <= supervised < given.desks + rules.desks_per_supervisor
+}
+
+pub spec fn is_open_or_empty(given: Assignment) -> Bool {
+  if given.waits is none {
+    given.desks == 0 and given.booths == 0 and staff_of(given).size == 0
+  } else {
+    given.desks > 0 and given.booths > 0
+  }
+}
+
+pub spec fn can_all_serve(ids: [Name], role: Role, place: Place, workers: [Worker]) -> Bool {
+  every id in ids {
+    any worker in workers {
+      worker.id == id and is_trained_for(worker, role) and is_within_limit(worker, place)
+    }
+  }
+}
+
+// The room holds its equipment, and everyone there is trained for their job and can get to it.
+pub spec fn suits(given: Assignment, precinct: Precinct, election: Election) -> Bool {
+  given.desks * election.rules.desk_m2 + given.booths * election.rules.booth_m2 <= precinct.room_m2
+    and can_all_serve(given.supervisors, :supervisor, precinct.place, election.workers)
+    and can_all_serve(given.clerks, :clerk, precinct.place, election.workers)
+    and every team in given.interpreters {
+      can_all_serve(team.workers, :interpreter(team.language), precinct.place, election.workers)
+    }
+}
+
+pub spec fn are_kept_at(election: Election, given: Assignment) -> Bool {
+  has_exact_staff(given, election.rules)
+    and is_open_or_empty(given)
+    and any precinct in election.precincts {
+      precinct.id == given.precinct and suits(given, precinct, election)
+    }
+}
+
+pub spec fn are_kept(election: Election, plan: Plan) -> Bool {
+  lists_precincts_once(election, plan)
+    and lists_workers_once(election, plan)
+    and uses_equipment_once(election, plan)
+    and every given in plan.assignments { are_kept_at(election, given) }
 }
