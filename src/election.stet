@@ -1,6 +1,7 @@
 // What the election office knows: its precincts, its workers, its equipment and its rules.
 import json { Json }
 import unicode
+import ./promises
 
 pub type Name = Text where not it.is_blank(), "can't be blank"
 pub type Positive = Int where 1 <= it <= 65_535
@@ -80,6 +81,8 @@ pub fn Precinct.voters(self) -> Int { @arrivals.sum(voters => Int(voters)) }
 // Fails if the election contradicts itself. Names that differ only in case or in the space around
 // them count as the same, since that's most likely one person or place entered twice.
 pub fn Election.validate(self) fails Problem {
+  claim succeeds == promises.is_consistent(self)
+
   if first_repeat(@precincts.map(precinct => precinct.id)) is some(id) {
     fail :repeated_precinct(id)
   }
@@ -106,6 +109,8 @@ pub fn Election.sorted(self) -> Election {
 }
 
 fn first_repeat(names: [Name]) -> Text? {
+  claim (result is none) == promises.are_different(names)
+
   var seen = Set<Text>()
   for name in names {
     if not seen.add(unicode.name_key(name)) { return name }

@@ -19,3 +19,10 @@ test "the voters who need an interpreter are among those who arrive" {
   crowded = precinct("Elm", 10, [spanish(40), LanguageNeed { language: "Korean", voters: 1 }])
   expect election_of([crowded], []).validate() fails :too_many_need_interpreters("Elm")
 }
+
+test "each problem says where it is" {
+  expect "{Problem.repeated_precinct("Elm")}" == "two precincts have the id Elm"
+  expect "{Problem.repeated_language("Elm", "Korean")}" == "precinct Elm lists Korean twice"
+  expect "{Problem.too_many_need_interpreters("Elm")}"
+    == "more voters need an interpreter at precinct Elm than are expected to arrive"
+}

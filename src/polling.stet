@@ -6,6 +6,7 @@ import ./planner
 import ./promises
 
 pub fn allocate(election: Election) -> Plan fails Problem uses nothing {
+  claim succeeds == promises.is_consistent(election)
   claim if succeeds { audit.fault(election, result) is none }
   claim if succeeds { promises.are_kept(election, result) }
 

@@ -5,6 +5,22 @@ import ./election { Election, Name, Place, Precinct, Rules, Worker }
 import ./plan { Assignment, Plan }
 import ./roles { Role }
 
+// No id or language is repeated, however it's typed, and everyone who needs an interpreter arrives.
+pub spec fn is_consistent(election: Election) -> Bool {
+  are_different(election.precincts.map(precinct => precinct.id))
+    and are_different(election.workers.map(worker => worker.id))
+    and every precinct in election.precincts { has_consistent_languages(precinct) }
+}
+
+pub spec fn has_consistent_languages(precinct: Precinct) -> Bool {
+  are_different(precinct.languages.map(need => need.language))
+    and precinct.languages.sum(need => need.voters) <= precinct.arrivals.sum()
+}
+
+pub spec fn are_different(names: [Name]) -> Bool {
+  names.all_distinct(name => unicode.name_key(name))
+}
+
 pub spec fn is_within_limit(worker: Worker, place: Place) -> Bool {
   limit = worker.max_travel_m else return true
   east = place.x - worker.home.x
