@@ -101,6 +101,10 @@ pub fn Election.validate(self) fails Problem {
 
 // Returns the same election with its precincts, languages and workers in byte order.
 pub fn Election.sorted(self) -> Election {
+  // The tie-break goes by position from here on.
+  claim result.precincts.map(precinct => precinct.id)
+    == @precincts.map(precinct => precinct.id).sorted()
+
   var sorted = copy self
   sorted.precincts.sort_by(precinct => precinct.id[..])
   for edit precinct in sorted.precincts { precinct.languages.sort_by(need => need.language[..]) }

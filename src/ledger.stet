@@ -45,6 +45,18 @@ pub fn Ledger.new(election: Election) -> Ledger {
 // Returns what keeps the precinct from having one more station for each of these lines, if
 // anything.
 pub fn Ledger.shortage(self, precinct: Size, lines: [Line]) -> Shortage? {
+  // Nothing is refused that's there and would fit, and the reason that's given is true.
+  spec added_m2 =
+    lines.count_of(:check_in) * @rules.desk_m2 + lines.count_of(:voting) * @rules.booth_m2
+  spec fits = floor_m2(@setups[precinct], @rules) + added_m2 <= @rooms_m2[precinct]
+
+  claim match result {
+    some(:room) => not fits
+    some(:desks) => @setups.sum(setup => setup.desks) + lines.count_of(:check_in) > @owned_desks
+    some(:booths) => @setups.sum(setup => setup.booths) + lines.count_of(:voting) > @owned_booths
+    none => fits
+  }
+
   setup = @setups[precinct]
   desks = lines.count(line => line is :check_in)
   booths = lines.count(line => line is :voting)

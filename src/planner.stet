@@ -34,6 +34,16 @@ pub fn run(election: Election) -> Plan {
     if stage is :extras { Planner.shortfalls returned _ }
   }
 
+  // No stage begins until the one before it has ended.
+  claim before Planner.serve(_, stage) {
+    match stage {
+      :opening => Planner.serve never called
+      :first_interpreters => Planner.serve(stage: :opening) returned _
+      :other_minimums => Planner.serve(stage: :first_interpreters) returned _
+      :extras => Planner.serve(stage: :other_minimums) returned _
+    }
+  }
+
   var planner = Planner {
     election,
     ledger: Ledger(election),

@@ -38,6 +38,23 @@ pub fn missing(precinct: Precinct, setup: Setup, line: Line) -> Size {
   max(minimum - setup.stations(line), 0)
 }
 
+spec fn is_below_minimum(precinct: Precinct, setup: Setup, line: Line) -> Bool {
+  match line {
+    :check_in => setup.desks < precinct.min_desks
+    :voting => setup.booths < precinct.min_booths
+    :language(language) => setup.interpreters.get(language) == 0
+  }
+}
+
+// Whether these stations would shorten the wait of some group that's above the target.
+spec fn shortens_a_wait(precinct: Precinct, setup: Setup, rules: Rules, added: [Line]) -> Bool {
+  any group in groups.at(precinct, setup) {
+    now = group.worst_wait(precinct, setup, rules)
+    now > rules.target_wait_seconds
+      and group.worst_wait(precinct, setup.extended(added), rules) < now
+  }
+}
+
 // Returns what the precinct would like next, with its first choice first. `lines` are those that
 // may still be able to grow.
 pub fn for_stage(
@@ -47,6 +64,53 @@ pub fn for_stage(
   rules: Rules,
   lines: [Line],
 ) -> List<Request> {
+  // A closed precinct asks only to open, as urgently as it has voters.
+  claim if not setup.is_open() {
+    if stage is :opening {
+      result is [request]
+        and request.lines == [:check_in, :voting]
+        and request.urgency == precinct.arrivals.sum()
+    } else {
+      result.is_empty()
+    }
+  }
+
+  // Until the extras, an open precinct asks only for one station at a time that it's short of.
+  claim if setup.is_open() and stage is not :extras {
+    every request in result {
+      request.lines is [line] and is_below_minimum(precinct, setup, line)
+    }
+  }
+
+  // It asks for each of those that may still be had.
+  claim every line in lines {
+    if setup.is_open()
+        and is_below_minimum(precinct, setup, line)
+        and (stage is :other_minimums or (stage is :first_interpreters and line is :language(_))) {
+      any request in result { request.lines == [line] }
+    }
+  }
+
+  // A first interpreter is as urgent as the number of voters who need one.
+  claim if stage is :first_interpreters {
+    every request in result {
+      request.lines is [:language(language)]
+        and request.urgency == precinct.languages[language].voters
+    }
+  }
+
+  // The other minimums are as urgent as the precinct's worst wait.
+  claim if stage is :other_minimums {
+    every request in result {
+      request.urgency == waits.estimate(precinct, setup, rules).worst
+    }
+  }
+
+  // An extra is never asked for in vain.
+  claim if stage is :extras {
+    every request in result { shortens_a_wait(precinct, setup, rules, request.lines) }
+  }
+
   if not setup.is_open() {
     return if stage is :opening { [to_open(precinct)] } else { [] }
   }
@@ -87,11 +151,17 @@ fn for_other_minimums(
 // Asks only for what would shorten some group's wait, starting with the most urgent, and then with
 // the most relief for each station.
 fn for_extras(precinct: Precinct, setup: Setup, rules: Rules, lines: [Line]) -> List<Request> {
+  claim every request in result { shortens_a_wait(precinct, setup, rules, request.lines) }
+
   var helpful = List<Extra>()
   for group in groups.at(precinct, setup) {
+    invariant every extra in helpful { shortens_a_wait(precinct, setup, rules, extra.lines) }
+
     wait = group.worst_wait(precinct, setup, rules)
     if wait <= rules.target_wait_seconds { continue }
     for added in combinations(group.lines().filter(line => lines.has(line))) {
+      invariant every extra in helpful { shortens_a_wait(precinct, setup, rules, extra.lines) }
+
       relief = wait - group.worst_wait(precinct, setup.extended(added), rules)
       if relief > 0 { helpful.push(Extra { lines: added, wait, relief }) }
     }
