@@ -34,6 +34,8 @@ None.
   that it couldn't open.
 - A precinct opens even if it has no interpreter for a language. Its waits then leave out the line
   for that interpreter, those voters are grouped with everyone else, and the report marks it "missing".
+- A precinct that's short of both its minimum desks and booths asks first for whichever has the longer
+  line, or for a desk if they're equal. Of its languages that tie, the first in byte order goes first.
 - A listed language gets an interpreter even if no voter is expected to need one.
 - A job goes to the nearest free worker, and then to the first id. A later move may send someone
   farther, but never beyond their limit.

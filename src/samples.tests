@@ -64,8 +64,12 @@ pub fn can_do(person: Worker, place: Place, role: Role) -> Bool {
   match role {
     :clerk => person.skills.has(:clerk)
     :supervisor => person.skills.has(:supervisor)
-    :interpreter(language) => person.skills.has(:interpreter) and person.speaks.has(language)
+    :interpreter(language) => person.skills.has(:interpreter) and speaks(person, language)
   }
+}
+
+fn speaks(person: Worker, language: Str) -> Bool {
+  person.speaks.any(spoken => spoken.trim().equals_no_case_ascii(language))
 }
 
 const town_languages: List<Name> = ["Korean", "Spanish"]
@@ -113,5 +117,60 @@ pub fn random_election(seed: Int) -> Election {
     precincts: List.filled_by(1 + rng.below(5), at => random_precinct(edit rng, "p{at}")),
     workers: List.filled_by(rng.below(40), at => random_worker(edit rng, "w{at.zero_pad(2)}")),
     rules: Rules { clerks_per_desk: 1 + rng.below(2), desks_per_supervisor: 1 + rng.below(3) },
+  }
+}
+
+// In byte order, which is neither the order of their numbers nor that of a dictionary.
+const awkward_ids: List<Name> = ["10", "9", "Zed", "ash", "elm", "Éclair"]
+const varied_languages: List<Name> = ["Korean", "Spanish", "arabic"]
+
+fn pick<T: Copy>(edit rng: random.Rng, choices: [T]) -> T { choices[rng.below(choices.size)] }
+
+// Most numbers have only a few values, so that precincts and languages often tie.
+fn varied_precinct(edit rng: random.Rng, id: Str) -> Precinct {
+  var site = Precinct {
+    id,
+    place: random_place(edit rng),
+    arrivals: List.filled_by(2, _ => pick<u16>(edit rng, [0, 40, 80, 200])),
+    contests: pick<u16>(edit rng, [0, 4, 12]),
+    room_m2: u16(6 + rng.below(60)),
+    min_desks: 1 + rng.below(3),
+    min_booths: 1 + rng.below(4),
+  }
+
+  for language in varied_languages {
+    voters = u32(min(pick(edit rng, [0, 12, 24, 24, 60]), site.voters() / 3))
+    if rng.chance(0.4) { site.languages.push(LanguageNeed { language, voters }) }
+  }
+
+  site
+}
+
+// A town with ties and rules of its own, where the supply often runs out during the minimums. Its
+// precincts and languages are in byte order.
+pub fn varied_town(seed: Int) -> Election {
+  var rng = random.new(seed)
+  precincts = awkward_ids[rng.below(awkward_ids.size)..].map(id => varied_precinct(edit rng, id))
+  trained = pick(edit rng, [0.2, 0.5, 0.8])
+  workers = List.filled_by(rng.below(12 * precincts.size), at => Worker {
+    ..random_worker(edit rng, "w{at.zero_pad(2)}"),
+    skills: Skill.all.filter(_ => rng.chance(trained)),
+    speaks: ["korean ", "Spanish", "ARABIC"].filter(_ => rng.chance(0.3)).map(name => "{name}"),
+  })
+
+  Election {
+    desks: u32(1 + rng.below(4 * precincts.size)),
+    booths: u32(1 + rng.below(6 * precincts.size)),
+    precincts,
+    workers,
+    rules: Rules {
+      clerks_per_desk: 1 + rng.below(3),
+      desks_per_supervisor: 1 + rng.below(4),
+      check_in_seconds: pick(edit rng, [30, 60, 120]),
+      interpreting_seconds: pick(edit rng, [120, 300, 600]),
+      desk_m2: 2 + rng.below(5),
+      booth_m2: 1 + rng.below(4),
+      target_wait_seconds: pick<u32>(edit rng, [0, 0, 60, 900]),
+    },
   }
 }

@@ -1,12 +1,10 @@
 import ../election { Election, LanguageNeed, Precinct, Rules }
-import ../plan { Assignment, Plan }
+import ../plan { Assignment }
 import ../polling { allocate }
-import ../roster { Job }
-import ../samples {
-  can_all_be_filled, crew, election_of, precinct, random_election, spanish, worker,
-}
+import ../samples { crew, election_of, precinct, random_election, spanish, varied_town, worker }
 import ../setup { Line, Setup }
 import ../waits
+import ./model { group_waits, is_possible, setup_of, staffed_lines }
 
 fn worst(given: Assignment) -> Int { given.waits?.worst else panic("the precinct is open") }
 
@@ -85,35 +83,6 @@ test "extras stop at the target wait" {
   expect plan.spare_booths > allocate(election).spare_booths
 }
 
-fn setup_of(given: Assignment) -> Setup {
-  interpreters: List<Size> = given.interpreters.map(team => team.workers.size)
-  Setup { desks: given.desks, booths: given.booths, interpreters }
-}
-
-// Whether every precinct could have its setup at once, worked out from the rules alone.
-fn is_possible(election: Election, setups: [Setup]) -> Bool {
-  rules = election.rules
-  var jobs = List<Job>()
-  for precinct, setup in setups {
-    site = election.precincts[precinct]
-    if setup.desks * rules.desk_m2 + setup.booths * rules.booth_m2 > site.room_m2 { return false }
-    for _ in 0..setup.desks * rules.clerks_per_desk { jobs.push(Job { precinct, role: :clerk }) }
-    for _ in 0..setup.desks.ceil_div(rules.desks_per_supervisor) {
-      jobs.push(Job { precinct, role: :supervisor })
-    }
-
-    for at, need in site.languages {
-      for _ in 0..setup.interpreters[at] {
-        jobs.push(Job { precinct, role: :interpreter(need.language) })
-      }
-    }
-  }
-
-  setups.sum(setup => setup.desks) <= election.desks
-    and setups.sum(setup => setup.booths) <= election.booths
-    and can_all_be_filled(election, jobs)
-}
-
 test "nothing is left spare that could shorten a wait" (seed: u32) {
   election = random_election(seed)
   plan = allocate(election)
@@ -131,32 +100,6 @@ test "nothing is left spare that could shorten a wait" (seed: u32) {
       }
     }
   }
-}
-
-// The worst wait of each group that has voters: those of each language with an interpreter, and
-// then everyone else. A group's voters wait as if the other languages weren't there.
-fn group_waits(site: Precinct, setup: Setup, rules: Rules) -> List<Int> {
-  var worst_waits = List<Int>(), others = site.voters()
-  for at, need in site.languages {
-    if setup.interpreters[at] == 0 or need.voters == 0 { continue }
-    others -= Int(need.voters)
-    alone = Setup { ..setup, interpreters: [setup.interpreters[at]] }
-    worst_waits.push(waits.estimate(Precinct { ..site, languages: [need] }, alone, rules).worst)
-  }
-
-  if others > 0 {
-    plain = Setup { ..setup, interpreters: [] }
-    worst_waits.push(waits.estimate(Precinct { ..site, languages: [] }, plain, rules).worst)
-  }
-
-  worst_waits
-}
-
-// The lines that an extra could go to. A language that's still without an interpreter can't have
-// one, as minimums.tests checks.
-fn staffed_lines(setup: Setup) -> List<Line> {
-  lines = List.filled_by(setup.interpreters.size, language => Line.language(language))
-  (lines + [:check_in, :voting]).filter(line => setup.stations(line) > 0)
 }
 
 fn with_target(election: Election, target_wait_seconds: u32) -> Election {
@@ -193,53 +136,7 @@ test "nothing is left spare that could shorten any group's wait above the target
   }
 }
 
-fn subsets(lines: [Line]) -> List<List<Line>> {
-  List.filled_by(1 << lines.size, bits => {
-    lines.filter(line => (bits >> (lines.find(line) else panic("it's one of them"))) & 1 == 1)
-  })
-}
-
-// Stations that would shorten a group's wait. The lowest rank goes first.
-data Offer { rank: (Int, Int, Int, Int), precinct: Size, setup: Setup }
-
-// Tries every set of stations for every group at a precinct.
-fn offers(election: Election, precinct: Size, setup: Setup) -> List<Offer> {
-  var found = List<Offer>()
-  if not setup.is_open() { return found }
-  site = election.precincts[precinct]
-  for group, now in group_waits(site, setup, election.rules) {
-    if now <= election.rules.target_wait_seconds { continue }
-    for lines in subsets(staffed_lines(setup)) {
-      larger = setup.extended(lines)
-      saving = now - group_waits(site, larger, election.rules)[group]
-      if saving <= 0 { continue }
-      fifty_savings = 50 * saving / lines.size
-      rank = (-min(now, fifty_savings), Int(precinct), -fifty_savings, Int(lines.size))
-      found.push(Offer { rank, precinct, setup: larger })
-    }
-  }
-
-  found
-}
-
-// A slow model of the extras, which starts from the minimums and takes the best offer each time.
-fn modeled_setups(election: Election) -> List<Setup> {
-  var setups = allocate(with_target(election, u32.max_value())).assignments.map(setup_of)
-  var open = List.filled_by(setups.size, at => offers(election, at, setups[at])).join([])
-  while open.find_min_by(offer => offer.rank) is some(best) {
-    Offer { precinct, setup, .. } = open.remove(best)
-    var larger = copy setups
-    larger[precinct] = setup
-    if not is_possible(election, larger) { continue }
-    setups = larger
-    open.retain(offer => offer.precinct != precinct)
-    open.append(offers(election, precinct, setups[precinct]))
-  }
-
-  setups
-}
-
 test "each extra goes to the worst wait that it can shorten, of any group anywhere" (seed: u32) {
-  election = random_town(seed)
-  expect allocate(election).assignments.map(setup_of) == modeled_setups(election)
+  election = each(random_town(seed), varied_town(seed))
+  expect allocate(election).assignments.map(setup_of) == model.run(election).setups
 }

@@ -1,11 +1,12 @@
-import ../election { Election, Place, Precinct, Worker }
+import ../election { Election, Place, Precinct, Rules, Worker }
 import ../plan { Plan, Shortfall }
 import ../polling { allocate }
 import ../roles { Role }
 import ../roster { Job }
 import ../samples {
-  can_all_be_filled, crew, election_of, precinct, random_election, spanish, worker,
+  can_all_be_filled, crew, election_of, precinct, random_election, spanish, varied_town, worker,
 }
+import ./model { setup_of }
 
 test "an election with no precincts leaves everything spare" {
   plan = allocate(election_of([], crew(1, 1), 3, 4))
@@ -136,4 +137,38 @@ test "no shortfall could be eased by taking back every extra" (seed: u32) {
     site.booths = max(site.booths, 1)
     expect not is_possible(election, wanted)
   }
+}
+
+// With a target that no wait could pass, there are no extras to hide a wrong turn.
+fn without_extras(election: Election) -> Election {
+  Election { ..election, rules: Rules { ..election.rules, target_wait_seconds: u32.max_value() } }
+}
+
+test "the minimums are met in the published order" (seed: u32) {
+  election = without_extras(each(random_election(seed), varied_town(seed)))
+  expect allocate(election).assignments.map(setup_of) == model.run(election).setups
+}
+
+test "no extra costs anyone a minimum" (seed: u32) {
+  election = varied_town(seed)
+  expect allocate(election).shortfalls == allocate(without_extras(election)).shortfalls
+}
+
+test "asking for interpreters or higher minimums never closes a precinct" (seed: u32) {
+  election = varied_town(seed)
+  var modest = copy election
+  for edit site in modest.precincts {
+    site = Precinct { ..site, languages: [], min_desks: 1, min_booths: 1 }
+  }
+
+  expect allocate(election).assignments.map(given => given.waits is none)
+    == allocate(modest).assignments.map(given => given.waits is none)
+}
+
+test "asking for higher minimums never costs a language its first interpreter" (seed: u32) {
+  election = varied_town(seed)
+  var modest = copy election
+  for edit site in modest.precincts { site = Precinct { ..site, min_desks: 1, min_booths: 1 } }
+  expect allocate(election).shortfalls.filter(short => short.need is :interpreter(_))
+    == allocate(modest).shortfalls.filter(short => short.need is :interpreter(_))
 }

@@ -1,0 +1,172 @@
+// A slow model of the whole plan, written from README.md and NOTES.md. It starts from nothing, and
+// shares only the estimate of waits with the planner. Precincts have to be in the order of their
+// ids.
+import ../election { Election, Precinct, Rules }
+import ../plan { Assignment }
+import ../requests { Stage }
+import ../roster { Job }
+import ../samples { can_all_be_filled }
+import ../setup { Line, Setup }
+import ../waits
+
+pub fn setup_of(given: Assignment) -> Setup {
+  interpreters: List<Size> = given.interpreters.map(team => team.workers.size)
+  Setup { desks: given.desks, booths: given.booths, interpreters }
+}
+
+pub fn jobs_for(election: Election, setups: [Setup]) -> List<Job> {
+  rules = election.rules
+  var jobs = List<Job>()
+  for precinct, setup in setups {
+    for _ in 0..setup.desks * rules.clerks_per_desk { jobs.push(Job { precinct, role: :clerk }) }
+    for _ in 0..setup.desks.ceil_div(rules.desks_per_supervisor) {
+      jobs.push(Job { precinct, role: :supervisor })
+    }
+
+    for at, need in election.precincts[precinct].languages {
+      for _ in 0..setup.interpreters[at] {
+        jobs.push(Job { precinct, role: :interpreter(need.language) })
+      }
+    }
+  }
+
+  jobs
+}
+
+pub fn fits(site: Precinct, setup: Setup, rules: Rules) -> Bool {
+  setup.desks * rules.desk_m2 + setup.booths * rules.booth_m2 <= site.room_m2
+}
+
+// Whether every precinct could have its setup at once, worked out from the rules alone.
+pub fn is_possible(election: Election, setups: [Setup]) -> Bool {
+  (every at, setup in setups { fits(election.precincts[at], setup, election.rules) })
+    and setups.sum(setup => setup.desks) <= election.desks
+    and setups.sum(setup => setup.booths) <= election.booths
+    and can_all_be_filled(election, jobs_for(election, setups))
+}
+
+fn voters_at(site: Precinct) -> Int { site.arrivals.sum(voters => Int(voters)) }
+
+// The worst wait of each group that has voters: those of each language with an interpreter, and
+// then everyone else. A group's voters wait as if the other languages weren't there.
+pub fn group_waits(site: Precinct, setup: Setup, rules: Rules) -> List<Int> {
+  var worst_waits = List<Int>(), others = voters_at(site)
+  for at, need in site.languages {
+    if setup.interpreters[at] == 0 or need.voters == 0 { continue }
+    others -= Int(need.voters)
+    alone = Setup { ..setup, interpreters: [setup.interpreters[at]] }
+    worst_waits.push(waits.estimate(Precinct { ..site, languages: [need] }, alone, rules).worst)
+  }
+
+  if others > 0 {
+    plain = Setup { ..setup, interpreters: [] }
+    worst_waits.push(waits.estimate(Precinct { ..site, languages: [] }, plain, rules).worst)
+  }
+
+  worst_waits
+}
+
+// The lines that an extra could go to. A language that's still without an interpreter can't have
+// one, as minimums.tests checks.
+pub fn staffed_lines(setup: Setup) -> List<Line> {
+  lines = List.filled_by(setup.interpreters.size, language => Line.language(language))
+  (lines + [:check_in, :voting]).filter(line => setup.stations(line) > 0)
+}
+
+fn subsets(lines: [Line]) -> List<List<Line>> {
+  List.filled_by(1 << lines.size, bits => {
+    lines.filter(line => (bits >> (lines.find(line) else panic("it's one of them"))) & 1 == 1)
+  })
+}
+
+// Stations that a precinct could use. The most urgent go first, then those of the first id, and
+// then those that the precinct itself ranks lowest.
+data Offer { lines: List<Line>, urgency: Int, precinct: Size, rank: (Int, Int) = (0, 0) }
+
+fn to_open(site: Precinct, precinct: Size) -> List<Offer> {
+  [Offer { lines: [:check_in, :voting], urgency: voters_at(site), precinct }]
+}
+
+fn first_interpreters(site: Precinct, precinct: Size, setup: Setup) -> List<Offer> {
+  var found = List<Offer>()
+  for at, need in site.languages {
+    if setup.interpreters[at] > 0 { continue }
+    found.push(Offer { lines: [:language(at)], urgency: need.voters, precinct, rank: (at, 0) })
+  }
+
+  found
+}
+
+fn other_minimums(site: Precinct, precinct: Size, setup: Setup, rules: Rules) -> List<Offer> {
+  now = waits.estimate(site, setup, rules)
+  var found = List<Offer>()
+  if setup.desks < site.min_desks {
+    found.push(Offer { lines: [:check_in], urgency: now.worst, precinct, rank: (-now.check_in, 0) })
+  }
+
+  if setup.booths < site.min_booths {
+    found.push(Offer { lines: [:voting], urgency: now.worst, precinct, rank: (-now.voting, 1) })
+  }
+
+  found
+}
+
+// Tries every set of stations for every group.
+fn extras(site: Precinct, precinct: Size, setup: Setup, rules: Rules) -> List<Offer> {
+  var found = List<Offer>()
+  before = group_waits(site, setup, rules)
+  for lines in subsets(staffed_lines(setup)) {
+    for group, later in group_waits(site, setup.extended(lines), rules) {
+      now = before[group]
+      if now <= rules.target_wait_seconds or later >= now { continue }
+      fifty_savings = 50 * (now - later) / lines.size
+      urgency = min(now, fifty_savings)
+      found.push(Offer { lines, urgency, precinct, rank: (-fifty_savings, Int(lines.size)) })
+    }
+  }
+
+  found
+}
+
+fn offers(election: Election, stage: Stage, precinct: Size, setup: Setup) -> List<Offer> {
+  site = election.precincts[precinct]
+  if setup.desks == 0 {
+    return if stage is :opening { to_open(site, precinct) } else { [] }
+  }
+
+  match stage {
+    :opening => []
+    :first_interpreters => first_interpreters(site, precinct, setup)
+    :other_minimums => other_minimums(site, precinct, setup, election.rules)
+    :extras => extras(site, precinct, setup, election.rules)
+  }
+}
+
+// `wanted` is what every precinct would have had just then, if these lines had been granted.
+pub data Refusal { stage: Stage, precinct: Size, lines: List<Line>, wanted: List<Setup> }
+
+pub data Outcome { setups: List<Setup>, refusals: List<Refusal> }
+
+// In each stage, takes the best offer that's possible until there are none.
+pub fn run(election: Election) -> Outcome {
+  var setups = election.precincts.map(site => Setup.empty(site.languages.size))
+  var refusals = List<Refusal>()
+  for stage in [Stage.opening, :first_interpreters, :other_minimums, :extras] {
+    var open = List.filled_by(setups.size, at => offers(election, stage, at, setups[at])).join([])
+    while open.find_min_by(offer => (-offer.urgency, offer.precinct, offer.rank)) is some(best) {
+      Offer { lines, precinct, .. } = open.remove(best)
+      var wanted = copy setups
+      wanted[precinct] = setups[precinct].extended(lines)
+      if not is_possible(election, wanted) {
+        refusals.push(Refusal { stage, precinct, lines, wanted })
+        continue
+      }
+
+      setups = wanted
+      open.retain(offer => offer.precinct != precinct)
+      open.append(offers(election, stage, precinct, setups[precinct]))
+    }
+  }
+
+  Outcome { setups, refusals }
+}
