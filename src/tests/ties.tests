@@ -2,15 +2,25 @@ import random
 import ../election { Election, Precinct }
 import ../plan { Assignment }
 import ../polling { allocate }
-import ../samples { crew, election_of, precinct, random_election, spanish }
+import ../samples { crew, election_of, precinct, random_election, spanish, varied_town }
+import ./model { is_possible, setup_of }
+
+fn shuffled(election: Election, seed: Int) -> Election {
+  var mixed = copy election, rng = random.new(seed)
+  rng.shuffle(edit mixed.precincts)
+  rng.shuffle(edit mixed.workers)
+  for edit site in mixed.precincts { rng.shuffle(edit site.languages) }
+  for edit person in mixed.workers {
+    rng.shuffle(edit person.skills)
+    rng.shuffle(edit person.speaks)
+  }
+
+  mixed
+}
 
 test "the order of the input changes nothing" (seed: u32) {
-  election = random_election(seed)
-  var shuffled = copy election, rng = random.new(seed)
-  rng.shuffle(edit shuffled.precincts)
-  rng.shuffle(edit shuffled.workers)
-  for edit site in shuffled.precincts { rng.shuffle(edit site.languages) }
-  expect allocate(shuffled) == allocate(election)
+  election = each(random_election(seed), varied_town(seed))
+  expect allocate(shuffled(election, seed)) == allocate(election)
 }
 
 test "identical precincts take turns, and the first id gets the odd booth" {
@@ -60,3 +70,55 @@ test "identical precincts differ only if the first id got something that the oth
 }
 
 test "a tie is fair in a room that's too small for the minimums" { expect_winner_ahead(3809230508) }
+
+// `first` and `second` are the positions of two precincts that differ only in their ids.
+data Twins { election: Election, first: Size, second: Size }
+
+// Other precincts may come before, between and after the twins.
+fn with_twins(town: Election, seed: Int) -> Twins {
+  var election = copy town, rng = random.new(seed)
+  first = rng.below(town.precincts.size)
+  after = rng.between(first, town.precincts.size - 1)
+  twin = Precinct { ..town.precincts[first], id: "{town.precincts[after].id} annex" }
+  election.precincts.insert(after + 1, twin)
+  Twins { election, first, second: after + 1 }
+}
+
+test "a town with twins gets exactly what the published rules give" (seed: u32) {
+  election = with_twins(each(random_election(seed), varied_town(seed)), seed).election
+  given = allocate(shuffled(election, seed)).assignments
+  expect given.map(site => site.precinct) == election.precincts.map(site => site.id)
+  expect given.map(setup_of) == model.run(election).setups
+}
+
+test "twins differ only if the second couldn't have what the first has, even in exchange" (
+  seed: u32,
+) {
+  Twins { election, first, second } =
+    with_twins(each(random_election(seed), varied_town(seed)), seed)
+  given = allocate(shuffled(election, seed)).assignments
+  var setups = given.map(setup_of)
+  if setups[first] == setups[second] {
+    expect given[first].waits == given[second].waits
+  } else {
+    setups[second] = setups[first]
+    expect not is_possible(election, setups)
+  }
+}
+
+test "the first twin is never the only one that's closed, or without an interpreter" (seed: u32) {
+  Twins { election, first, second } =
+    with_twins(each(random_election(seed), varied_town(seed)), seed)
+  given = allocate(shuffled(election, seed)).assignments
+  for line, count in stations(given[first]) {
+    if count == 0 { expect stations(given[second])[line] == 0 }
+  }
+}
+
+test "an id matters only for its place in byte order" (seed: u32) {
+  election = with_twins(varied_town(seed), seed).election
+  var renamed = copy election
+  for at, edit site in renamed.precincts { site.id = "{at}{"-".repeat((seed + at) % 3)}" }
+  expect allocate(renamed).assignments.map(given => Assignment { ..given, precinct: "any" })
+    == allocate(election).assignments.map(given => Assignment { ..given, precinct: "any" })
+}
