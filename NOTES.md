@@ -36,6 +36,9 @@ None.
   for that interpreter, those voters are grouped with everyone else, and the report marks it "missing".
 - A precinct that's short of both its minimum desks and booths asks first for whichever has the longer
   line, or for a desk if they're equal. Of its languages that tie, the first in byte order goes first.
+- Of a precinct's extras that are equally urgent and save as much for each station, the smaller goes
+  first. After that it's the languages' groups before everyone else, and an interpreter before a desk
+  before a booth.
 - A listed language gets an interpreter even if no voter is expected to need one.
 - A job goes to the nearest free worker, and then to the first id. A later move may send someone
   farther, but never beyond their limit.
@@ -45,6 +48,8 @@ None.
 - Training for an extra is only suggested if it would cut the precinct's worst wait, which may take
   interpreters for several languages. The wait that it promises is for the stations that the precinct
   had when it was refused, so later extras can make the real one much shorter.
+- A refusal gives one reason, which was true when the request was made: floor space, then desks, then
+  booths, and then a role that more people were needed for. There may have been others too.
 - "Short of" names whatever was refused to any group there, even one that doesn't have the worst wait.
 - Ids and languages that differ only in case or surrounding space count as the same, so two such ids
   are refused.

@@ -41,6 +41,9 @@ pub type Roster {
   // Workers whom no chain can release, now or later. Skipping them keeps refusals quick.
   tied_up: Pools = Pools {},
   bottlenecks: Deque<Bottleneck> = Deque(),  // The newest comes first.
+
+  // Some of the workers who are free, or whom a chain could release. Each hiring makes this stale.
+  releasable: BitSet = BitSet(),
 }
 
 // No more than `spare` of these workers can ever be found for new posts that draw only on them.
@@ -87,8 +90,14 @@ pub fn Roster.job_of(self, worker: Size) -> Job? { @posts[try @post_of[worker]].
 pub fn Roster.hire(edit self, precinct: Size, roles: [Role]) -> Refusal? {
   crew: List<Size> = roles.map(role => @post_for(Job { precinct, role }))
   var attempt = Attempt {}
-  short =
-    @known_shortage(crew, :trained) else @fill_all(crew, :trained, edit attempt) else return none
+  short = match @known_shortage(crew, :trained) {
+    some(competing) => @post_to_blame(competing)
+    none => @fill_all(crew, :trained, edit attempt) else {
+      if not crew.is_empty() { @releasable = BitSet() }
+      return none
+    }
+  }
+
   trainees = @find_trainees(crew, edit attempt)
   @undo(attempt.moves)
   Refusal { role: @posts[short].job.role, trainees }
@@ -108,15 +117,29 @@ fn Roster.fill_all(edit self, crew: [Size], pool: Pool, edit attempt: Attempt) -
   short
 }
 
-// Returns a post that can't be filled, if the crew needs too many workers from a known bottleneck.
-fn Roster.known_shortage(self, crew: [Size], pool: Pool) -> Size? {
+// Returns posts that can't all be filled, if the crew needs too many workers from a known
+// bottleneck.
+fn Roster.known_shortage(self, crew: [Size], pool: Pool) -> List<Size>? {
   for bottleneck in @bottlenecks {
     if bottleneck.pool != pool { continue }
     inside = crew.filter(post => @draws_only_on(post, pool, bottleneck.workers))
-    if inside.size > bottleneck.spare { return inside[bottleneck.spare] }
+    if inside.size > bottleneck.spare { return copy inside[..=bottleneck.spare] }
   }
 
   none
+}
+
+// Of posts that can't all be filled, returns one that more workers are needed for. That's the last
+// only if the others can be filled: a spare clerk is no use to a desk that has no supervisor.
+fn Roster.post_to_blame(edit self, competing: [Size]) -> Size {
+  last = competing[competing.size - 1]
+  others = competing.filter(post => post != last)
+  if others is [other] and @posts[other].candidates.trained.has_any(@releasable) { return last }
+  var attempt = Attempt {}
+  short = @fill_all(others, :trained, edit attempt)
+  @undo(attempt.moves)
+  for move in attempt.moves { @releasable.add(move.worker) }
+  short else last
 }
 
 fn Roster.draws_only_on(self, post: Size, pool: Pool, workers: BitSet) -> Bool {

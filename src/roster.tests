@@ -1,6 +1,8 @@
 import random
 import ./election { Precinct, Skill, Worker }
-import ./samples { can_all_be_filled, can_do, election_of, precinct, random_election, worker }
+import ./samples {
+  can_all_be_filled, can_do, election_of, precinct, random_election, unfilled, worker,
+}
 
 fn Roster.jobs(self) -> List<Job?> { List.filled_by(@post_of.size, worker => @job_of(worker)) }
 
@@ -59,6 +61,29 @@ test "training a clerk would release the only interpreter from a desk" {
     == [Trainee { worker: 1, role: :clerk }]
 }
 
+fn one_supervisor() -> Election {
+  election_of([precinct("Elm", 10)], [worker("ann", [:clerk, :supervisor]), worker("bo", [:clerk])])
+}
+
+test "a crew that lacks only a supervisor isn't said to lack a clerk" {
+  election = one_supervisor()
+  var roster = Roster(election)
+  expect roster.hire(0, [:supervisor]) is none
+  expect roster.hire(0, [:clerk, :clerk])?.role == :clerk
+  expect roster.hire(0, [:supervisor, :clerk])?.role == :supervisor
+}
+
+test "a supervisor who was free at the last refusal may have been hired since" {
+  election = one_supervisor()
+  var roster = Roster(election)
+  for _ in 0..2 {
+    expect roster.hire(0, [:supervisor, :clerk, :clerk])?.role == :clerk
+  }
+
+  expect roster.hire(0, [:supervisor]) is none
+  expect roster.hire(0, [:supervisor, :clerk, :clerk])?.role == :supervisor
+}
+
 const some_roles: List<Role> = [:clerk, :clerk, :supervisor, :interpreter("Spanish")]
 
 test "a crew is refused only when no arrangement could fill it" (seed: u32) {
@@ -83,6 +108,13 @@ test "a crew is refused only when no arrangement could fill it" (seed: u32) {
 
     if refusal is some(Refusal { trainees: [], .. }) {
       expect not can_all_be_filled(all_trained, wanted)
+    }
+
+    // With enough people for the role that's named, fewer jobs would be unfilled.
+    if refusal is some(Refusal { role, .. }) {
+      others =
+        filled + crew.filter(other => other != role).map(other => Job { precinct, role: other })
+      expect unfilled(election, others) < unfilled(election, wanted)
     }
 
     is_hired = refusal is none

@@ -41,9 +41,11 @@ pub fn election_of(
   Election { desks, booths, precincts: copy precincts, workers: copy workers }
 }
 
-// Whether these jobs can all be filled at once, by a general matching that shares no code with the
-// roster.
-pub fn can_all_be_filled(election: Election, jobs: [Job]) -> Bool {
+pub fn can_all_be_filled(election: Election, jobs: [Job]) -> Bool { unfilled(election, jobs) == 0 }
+
+// The fewest of these jobs that have to stay empty, by a general matching that shares no code with
+// the roster.
+pub fn unfilled(election: Election, jobs: [Job]) -> Size {
   var edges = List<(Int, Int)>()
   for at, job in jobs {
     for number, person in election.workers {
@@ -55,7 +57,7 @@ pub fn can_all_be_filled(election: Election, jobs: [Job]) -> Bool {
 
   network = graph.Network.from_edges(jobs.size + election.workers.size, edges)
     else panic("every edge is between two nodes")
-  network.maximum_matching()[..jobs.size].all(partner => partner is not none)
+  network.maximum_matching()[..jobs.size].count(partner => partner is none)
 }
 
 pub fn can_do(person: Worker, place: Place, role: Role) -> Bool {

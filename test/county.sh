@@ -45,3 +45,10 @@ test "$(sort -u listed | wc -l)" -eq 30000
 county 20001 8000 | sed 's/"skills":\[[^]]*\]/"skills":["clerk","supervisor"]/' > leftover.json
 timeout 60 "$PROGRAM" --json leftover.json > plan.json
 grep -q '"spare_workers":\["w[0-9]*"\]' plan.json
+
+# The same, where each desk needs a supervisor too. To say what a precinct is short of, it mustn't
+# take a search of the whole county to learn that the one who's left could be that supervisor.
+county 20002 8000 | sed -e 's/"skills":\[[^]]*\]/"skills":["clerk","supervisor"]/' \
+  -e '1s/{/{"rules":{"desks_per_supervisor":1},/' > supervised.json
+timeout 20 "$PROGRAM" --json supervised.json > plan.json
+grep -q '"spare_workers":\["w[0-9]*"\]' plan.json

@@ -1,12 +1,14 @@
 import ../election { Election, Place, Precinct, Rules, Worker }
-import ../plan { Plan, Shortfall }
+import ../plan { Obstacle, Plan, Shortfall }
 import ../polling { allocate }
 import ../roles { Role }
 import ../roster { Job }
 import ../samples {
-  can_all_be_filled, crew, election_of, precinct, random_election, spanish, varied_town, worker,
+  can_all_be_filled, crew, election_of, precinct, random_election, spanish, unfilled, varied_town,
+  worker,
 }
-import ./model { setup_of }
+import ../setup { Line }
+import ./model { Refusal, setup_of }
 
 test "an election with no precincts leaves everything spare" {
   plan = allocate(election_of([], crew(1, 1), 3, 4))
@@ -171,4 +173,62 @@ test "asking for higher minimums never costs a language its first interpreter" (
   for edit site in modest.precincts { site = Precinct { ..site, min_desks: 1, min_booths: 1 } }
   expect allocate(election).shortfalls.filter(short => short.need is :interpreter(_))
     == allocate(modest).shortfalls.filter(short => short.need is :interpreter(_))
+}
+
+// Whether this is something that there wasn't enough of, when the request was refused.
+fn explains(obstacle: Obstacle, refusal: Refusal, election: Election) -> Bool {
+  Refusal { precinct, wanted, .. } = refusal
+  match obstacle {
+    :room => not model.fits(election.precincts[precinct], wanted[precinct], election.rules)
+    :desks => wanted.sum(setup => setup.desks) > election.desks
+    :booths => wanted.sum(setup => setup.booths) > election.booths
+    :staff(role) => {
+      // Enough such people would have left fewer jobs unfilled.
+      jobs = model.jobs_for(election, wanted)
+      unfilled(election, jobs)
+        > unfilled(election, jobs.filter(job => job != Job { precinct, role }))
+    }
+  }
+}
+
+fn expect_true_reasons(town: Election) {
+  election = without_extras(town)
+  refusals = model.run(election).refusals
+  for shortfall in allocate(election).shortfalls {
+    site = election.precincts.first_where(site => site.id == shortfall.precinct)
+      else panic("a shortfall names a precinct")
+    line: Line = match shortfall.need {
+      :desks => :check_in
+      :booths => :voting
+      :interpreter(language) => :language(
+        site.languages.find_where(need => need.language == language) else panic("it's listed")
+      )
+    }
+
+    refusal = refusals.first_where(
+      refusal => election.precincts[refusal.precinct].id == site.id
+        and (refusal.stage is :opening or refusal.lines == [line])
+    ) else panic("the model met this minimum")
+    expect explains(shortfall.obstacle, refusal, election)
+  }
+}
+
+test "the reason for each shortfall is true" (seed: u32) {
+  expect_true_reasons(each(random_election(seed), varied_town(seed)))
+}
+
+test "a desk that lacks a supervisor isn't put down to an earlier shortage of clerks" {
+  expect_true_reasons(random_election(3846486))
+}
+
+test "a precinct is short of something if it was refused, and only of what ran out" (seed: u32) {
+  election = each(random_election(seed), varied_town(seed))
+  refusals = model.run(election).refusals
+  for at, given in allocate(election).assignments {
+    own = refusals.filter(refusal => refusal.precinct == at)
+    expect given.held_back_by.is_empty() == own.is_empty()
+    expect given.held_back_by.all(
+      obstacle => own.any(refusal => explains(obstacle, refusal, election))
+    )
+  }
 }

@@ -73,7 +73,7 @@ pub fn staffed_lines(setup: Setup) -> List<Line> {
   (lines + [:check_in, :voting]).filter(line => setup.stations(line) > 0)
 }
 
-fn subsets(lines: [Line]) -> List<List<Line>> {
+pub fn subsets(lines: [Line]) -> List<List<Line>> {
   List.filled_by(1 << lines.size, bits => {
     lines.filter(line => (bits >> (lines.find(line) else panic("it's one of them"))) & 1 == 1)
   })
@@ -81,7 +81,7 @@ fn subsets(lines: [Line]) -> List<List<Line>> {
 
 // Stations that a precinct could use. The most urgent go first, then those of the first id, and
 // then those that the precinct itself ranks lowest.
-data Offer { lines: List<Line>, urgency: Int, precinct: Size, rank: (Int, Int) = (0, 0) }
+data Offer { lines: List<Line>, urgency: Int, precinct: Size, rank: (Int, Int, Int) = (0, 0, 0) }
 
 fn to_open(site: Precinct, precinct: Size) -> List<Offer> {
   [Offer { lines: [:check_in, :voting], urgency: voters_at(site), precinct }]
@@ -91,7 +91,7 @@ fn first_interpreters(site: Precinct, precinct: Size, setup: Setup) -> List<Offe
   var found = List<Offer>()
   for at, need in site.languages {
     if setup.interpreters[at] > 0 { continue }
-    found.push(Offer { lines: [:language(at)], urgency: need.voters, precinct, rank: (at, 0) })
+    found.push(Offer { lines: [:language(at)], urgency: need.voters, precinct, rank: (at, 0, 0) })
   }
 
   found
@@ -101,11 +101,16 @@ fn other_minimums(site: Precinct, precinct: Size, setup: Setup, rules: Rules) ->
   now = waits.estimate(site, setup, rules)
   var found = List<Offer>()
   if setup.desks < site.min_desks {
-    found.push(Offer { lines: [:check_in], urgency: now.worst, precinct, rank: (-now.check_in, 0) })
+    found.push(Offer {
+      lines: [:check_in],
+      urgency: now.worst,
+      precinct,
+      rank: (-now.check_in, 0, 0),
+    })
   }
 
   if setup.booths < site.min_booths {
-    found.push(Offer { lines: [:voting], urgency: now.worst, precinct, rank: (-now.voting, 1) })
+    found.push(Offer { lines: [:voting], urgency: now.worst, precinct, rank: (-now.voting, 1, 0) })
   }
 
   found
@@ -121,7 +126,7 @@ fn extras(site: Precinct, precinct: Size, setup: Setup, rules: Rules) -> List<Of
       if now <= rules.target_wait_seconds or later >= now { continue }
       fifty_savings = 50 * (now - later) / lines.size
       urgency = min(now, fifty_savings)
-      found.push(Offer { lines, urgency, precinct, rank: (-fifty_savings, Int(lines.size)) })
+      found.push(Offer { lines, urgency, precinct, rank: (-fifty_savings, Int(lines.size), group) })
     }
   }
 
