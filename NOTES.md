@@ -1,7 +1,10 @@
 # Notes
 
 ## Open questions
-None.
+- Should a training line promise only what a new plan would deliver? Today it says what the trainees
+  could do at that precinct. If the office trains them and plans again, they go to the most urgent
+  request that they can fill, which is often at another precinct. Only a first line that's for a
+  minimum is sure to come true. Promising more would take a whole new plan for each line.
 
 ## Rules that must always hold
 1. Nobody is given two jobs, and no desk or booth is promised to two precincts. So a supervisor who
@@ -47,7 +50,8 @@ None.
   A suggestion doesn't always name the fewest people, and never has anyone learn a language.
 - Training for an extra is only suggested if it would cut the precinct's worst wait, which may take
   interpreters for several languages. The wait that it promises is for the stations that the precinct
-  had when it was refused, so later extras can make the real one much shorter.
+  had when it was refused, so later extras can make the real one much shorter. A station that's
+  refused isn't asked for again.
 - A refusal gives one reason, which was true when the request was made: floor space, then desks, then
   booths, and then a role that more people were needed for. There may have been others too.
 - "Short of" names whatever was refused to any group there, even one that doesn't have the worst wait.

@@ -176,3 +176,30 @@ pub fn varied_town(seed: Int) -> Election {
     },
   }
 }
+
+// A town where each language has about one interpreter for each precinct, a long line for them, and
+// speakers who could be trained.
+pub fn multilingual_town(seed: Int) -> Election {
+  var rng = random.new(seed)
+  precincts = List.filled_by(1 + rng.below(2), at => Precinct {
+    ..precinct("p{at}", pick<u16>(edit rng, [50, 80])),
+    room_m2: u16(20 + rng.below(30)),
+    languages: varied_languages.map(language => {
+      LanguageNeed { language, voters: pick<u32>(edit rng, [40, 59, 60, 60, 61]) }
+    }),
+  })
+
+  var workers = crew(precincts.size, 2 * precincts.size + rng.below(4))
+  for language in varied_languages {
+    for at in 0..precincts.size + rng.below(4) {
+      is_trained = at < precincts.size or rng.chance(0.2)
+      workers.push(
+        worker("{language}{at}", Skill.all.filter(skill => skill is :interpreter and is_trained), [
+          language,
+        ])
+      )
+    }
+  }
+
+  election_of(precincts, workers)
+}

@@ -1,7 +1,12 @@
-import ../election { Election, LanguageNeed, Place, Worker }
-import ../plan { Course, Training }
+import ../election { Election, LanguageNeed, Place, Skill, Worker }
+import ../plan { Course, Gain, Training }
 import ../polling { allocate }
-import ../samples { crew, election_of, precinct, random_election, spanish, worker }
+import ../samples {
+  crew, election_of, multilingual_town, precinct, random_election, spanish, varied_town, worker,
+}
+import ../setup { Line, Setup }
+import ../waits
+import ./model { Refusal, is_possible, setup_of }
 
 fn after(training: Training, election: Election) -> Election {
   var trained = copy election
@@ -105,4 +110,176 @@ test "following the first suggestion for a minimum changes that precinct's short
 
 test "a more urgent minimum isn't overlooked when it takes training elsewhere" {
   follow_first_suggestion(1166342876)
+}
+
+fn any_town(seed: Int) -> Election {
+  each(random_election(seed), varied_town(seed), multilingual_town(seed))
+}
+
+fn all_trained(election: Election) -> Election {
+  var trained = copy election
+  for edit person in trained.workers { person.skills = copy Skill.all }
+  trained
+}
+
+fn position_of(training: Training, election: Election) -> Size {
+  election.precincts.find_where(site => site.id == training.precinct)
+    else panic("a suggestion names a precinct")
+}
+
+// What a precinct would have gained if a refused request had been granted.
+fn gain_from(refusal: Refusal, election: Election) -> Gain {
+  Refusal { precinct, wanted, .. } = refusal
+  match refusal.stage {
+    :opening => :opens
+    :first_interpreters | :other_minimums => :meets_minimum
+    :extras => :cuts_wait_to(
+      waits.estimate(election.precincts[precinct], wanted[precinct], election.rules).worst
+    )
+  }
+}
+
+// The request itself and, if it's for an extra interpreter, the same with each set of the languages
+// that haven't been ruled out.
+fn with_other_languages(refusal: Refusal, ruled_out: [Line]) -> List<Refusal> {
+  if refusal.stage is not :extras or not refusal.lines.any(line => line is :language(_)) {
+    return [refusal]
+  }
+
+  setup = refusal.wanted[refusal.precinct]
+  others = model.staffed_lines(setup).filter(
+    line => line is :language(_) and not refusal.lines.has(line) and not ruled_out.has(line)
+  )
+  model.subsets(others).map(added => {
+    var larger = copy refusal
+    larger.wanted[refusal.precinct] = setup.extended(added)
+    larger
+  })
+}
+
+// The model's refused requests that training could have let through. The model asks again after
+// each grant, but advice is only for the first time that a station was refused.
+fn teachable(election: Election) -> List<Refusal> {
+  var found = List<Refusal>(), ruled_out = List.filled(election.precincts.size, List<Line>())
+  for refusal in model.run(election).refusals {
+    edit refused = ruled_out[refusal.precinct]
+    if refusal.lines.any(line => refused.has(line)) { continue }
+    found.append(with_other_languages(refusal, refused))
+    if refusal.lines is [line] { refused.push(line) }
+  }
+
+  best_case = all_trained(election)
+  found.filter(refusal => is_possible(best_case, refusal.wanted))
+}
+
+test "each suggestion would have let a refused request through, for the gain that it promises" (
+  seed: u32,
+) {
+  election = any_town(seed)
+  refusals = teachable(election)
+  for training in allocate(election).training {
+    trained = after(training, election)
+    expect refusals.any(refusal => {
+      refusal.precinct == position_of(training, election)
+        and gain_from(refusal, election) == training.gain
+        and is_possible(trained, refusal.wanted)
+    })
+  }
+}
+
+test "each minimum that training could have met has one suggestion, the most urgent first" (
+  seed: u32,
+) {
+  election = any_town(seed)
+  expected = teachable(election).filter(refusal => refusal.stage is not :extras)
+  advice = allocate(election).training
+  expect advice.count(training => training.gain is not :cuts_wait_to(_)) == expected.size
+  for at, refusal in expected {
+    expect position_of(advice[at], election) == refusal.precinct
+    expect advice[at].gain == gain_from(refusal, election)
+  }
+}
+
+fn promised_wait(gain: Gain) -> Int? {
+  :cuts_wait_to(seconds) = gain else return none
+  seconds
+}
+
+test "a promised wait is shorter than the plan's, and the largest saving comes first" (seed: u32) {
+  election = any_town(seed)
+  plan = allocate(election)
+  savings = plan.training.filter_map(training => {
+    promised = try promised_wait(training.gain)
+    now = plan.assignments[position_of(training, election)].waits else panic("the precinct is open")
+    now.worst - promised
+  })
+
+  expect savings.all(saved => saved > 0) and savings.reversed().is_sorted()
+}
+
+test "the shortest wait that training could have given a precinct is promised" (seed: u32) {
+  election = any_town(seed)
+  plan = allocate(election)
+  refusals = teachable(election)
+  for at, given in plan.assignments {
+    now = given.waits else continue
+    possible = refusals
+      .filter(refusal => refusal.precinct == at)
+      .filter_map(refusal => promised_wait(gain_from(refusal, election)))
+      .filter(wait => wait < now.worst)
+    promised = plan.training
+      .filter(training => training.precinct == given.precinct)
+      .filter_map(training => promised_wait(training.gain))
+    expect promised.min() == possible.min()
+  }
+}
+
+fn has_at_least(given: Setup, wanted: Setup) -> Bool {
+  model.staffed_lines(wanted).all(line => given.stations(line) >= wanted.stations(line))
+}
+
+// That needn't be the suggestion's own request, since a new plan puts the most urgent first again.
+test "following any suggestion gets the most urgent request that it makes possible" (seed: u32) {
+  election = any_town(seed)
+  refusals = model.run(election).refusals
+  for line, training in allocate(election).training {
+    trained = after(training, election)
+    first = refusals.first_where(refusal => is_possible(trained, refusal.wanted))
+      else panic("this training makes nothing possible")
+    for at, given in allocate(trained).assignments {
+      expect has_at_least(setup_of(given), first.wanted[at])
+    }
+
+    if line == 0 and training.gain is not :cuts_wait_to(_) {
+      expect first.precinct == position_of(training, election)
+    }
+  }
+}
+
+test "a supervisor who's trained for the second line opens the first line's precinct instead" {
+  precincts = [precinct("Elm", 30), precinct("Oak", 20)]
+  election = election_of(precincts, crew(0, 4) + [worker("ann", [])])
+  plan = allocate(election)
+  expect plan.training.map(training => training.precinct) == ["Elm", "Oak"]
+  later = allocate(after(plan.training[1], election))
+  expect later.assignments.map(given => given.waits is not none) == [true, false]
+}
+
+test "the random towns call for every kind of advice" {
+  advice = List
+    .filled_by(
+      20,
+      seed => allocate(varied_town(seed)).training + allocate(multilingual_town(seed)).training,
+    )
+    .join([])
+  expect advice.any(training => training.gain is :opens)
+  expect advice.any(training => training.gain is :meets_minimum)
+  expect advice.any(
+    training => training.gain is :cuts_wait_to(_) and training.courses[0].role is :clerk
+  )
+  languages = each(1, 2, 3)
+  expect advice.any(training => {
+    roles = training.courses.map(course => course.role).filter(role => role is :interpreter(_))
+    training.gain is :cuts_wait_to(_) and Set.of(roles).size == languages
+  })
 }
