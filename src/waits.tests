@@ -1,4 +1,5 @@
 import random
+import ./election { LanguageNeed }
 import ./samples { precinct, spanish }
 
 fn setup_of(desks: Size, booths: Size, take interpreters: List<Size> = []) -> Setup {
@@ -83,42 +84,163 @@ fn take_turn(edit free_at: List<F64>, ready: F64, service: F64) -> F64 {
   start
 }
 
-// Plays out many days voter by voter, with random arrivals and service times, and returns the mean
-// wait in the worst five minutes.
-fn simulated_worst(arrivals: [u16], desk_count: Size, booth_count: Size) -> F64 {
-  var rng = random.new(1)
-  var totals = List.filled(arrivals.size * 12, 0.0), counts = copy totals
-  for _ in 0..300 {
-    var desks = List.filled(desk_count, 0.0), booths = List.filled(booth_count, 0.0)
-    var checked_in = List<(F64, Int, F64)>()
-    for period in 0..totals.size {
-      mean_gap = 3600.0 / F64(arrivals[period / 12])
-      var now = F64(period * 300) + exponential(edit rng, mean_gap)
-      while now < F64(period * 300 + 300) {
-        service = exponential(edit rng, 60.0)
-        start = take_turn(edit desks, now, service)
-        checked_in.push((start + service, period, start - now))
-        now += exponential(edit rng, mean_gap)
-      }
-    }
+// The waits of many days' voters, by the five minutes in which they arrived.
+type Tally { totals: List<F64>, counts: List<F64> }
 
-    checked_in.sort_by(voter => voter.0)
-    for (ready, period, waited) in checked_in {
-      totals[period] += waited + take_turn(edit booths, ready, exponential(edit rng, 180.0)) - ready
-      counts[period] += 1.0
+fn Tally.new(periods: Size) -> Tally {
+  Tally { totals: List.filled(periods, 0.0), counts: List.filled(periods, 0.0) }
+}
+
+fn Tally.add(edit self, period: Int, wait: F64) {
+  @totals[period] += wait
+  @counts[period] += 1.0
+}
+
+fn Tally.worst_mean(self) -> F64 {
+  var worst = 0.0
+  for period, total in @totals {
+    if @counts[period] > 0.0 { worst = max(worst, total / @counts[period]) }
+  }
+
+  worst
+}
+
+data CheckedIn { ready: F64, period: Int, waited: F64 }
+
+// Returns one day's voters, in the order that they leave the desks.
+fn check_in_day(
+  edit rng: random.Rng,
+  site: Precinct,
+  desk_count: Size,
+  rules: Rules,
+) -> List<CheckedIn> {
+  var desks = List.filled(desk_count, 0.0), voters = List<CheckedIn>()
+  for period in 0..site.arrivals.size * 12 {
+    if site.arrivals[period / 12] == 0 { continue }
+    mean_gap = 3600.0 / F64(site.arrivals[period / 12])
+    var now = F64(period * 300) + exponential(edit rng, mean_gap)
+    while now < F64(period * 300 + 300) {
+      service = exponential(edit rng, F64(rules.check_in_seconds))
+      start = take_turn(edit desks, now, service)
+      voters.push(CheckedIn { ready: start + service, period, waited: start - now })
+      now += exponential(edit rng, mean_gap)
     }
   }
 
-  var worst = 0.0
-  for period, total in totals { worst = max(worst, total / counts[period]) }
-  worst
+  voters.sorted_by(voter => voter.ready)
+}
+
+// Each is the mean wait in the worst five minutes.
+data Simulated { worst: F64, check_in: F64, voting: F64, interpreters: List<F64> }
+
+// Plays out many days voter by voter, with random arrivals and service times. Every language has to
+// have an interpreter.
+fn play_out(site: Precinct, setup: Setup, rules: Rules) -> Simulated {
+  var rng = random.new(1)
+  periods = site.arrivals.size * 12
+  var check_in = Tally(periods), voting = Tally(periods)
+  var interpreting = List.filled(site.languages.size, Tally(periods))
+
+  // The last group is those who need no interpreter.
+  var groups = List.filled(site.languages.size + 1, Tally(periods))
+  needs = site.languages.map(need => F64(need.voters))
+  shares = needs + [F64(site.voters()) - needs.sum()]
+  ballot_seconds = F64(rules.booth_seconds + rules.contest_seconds * site.contests)
+  for _ in 0..300 {
+    var booths = List.filled(setup.booths, 0.0)
+    var teams = setup.interpreters.map(count => List.filled(count, 0.0))
+    for CheckedIn { ready, period, waited } in check_in_day(edit rng, site, setup.desks, rules) {
+      var inside = take_turn(edit booths, ready, exponential(edit rng, ballot_seconds)) - ready
+      check_in.add(period, waited)
+      voting.add(period, inside)
+      group = if needs.is_empty() { 0 } else { rng.weighted(shares) else panic("someone arrived") }
+      if group < teams.size {
+        service = exponential(edit rng, F64(rules.interpreting_seconds))
+        for_interpreter = take_turn(edit teams[group], ready, service) - ready
+        interpreting[group].add(period, for_interpreter)
+        inside = max(inside, for_interpreter)
+      }
+
+      groups[group].add(period, waited + inside)
+    }
+  }
+
+  Simulated {
+    worst: groups.map(tally => tally.worst_mean()).max() else panic("there's a group"),
+    check_in: check_in.worst_mean(),
+    voting: voting.worst_mean(),
+    interpreters: interpreting.map(tally => tally.worst_mean()),
+  }
 }
 
 test "the estimate is within two minutes and a tenth of a voter-by-voter simulation" {
   elm = Precinct { ..precinct("Elm", 0), arrivals: [150, 90, 60, 180, 120] }
   desks = each(1, 2, 3, 5)
   booths = each(4, 7, 9, 14)
-  simulated = simulated_worst(elm.arrivals, desks, booths)
+  simulated = play_out(elm, setup_of(desks, booths), Rules {}).worst
   estimated = F64(estimate(elm, setup_of(desks, booths), Rules {}).worst)
   expect (estimated - simulated).abs() <= 120.0 + simulated / 10.0
+}
+
+data Site { precinct: Precinct, setup: Setup, rules: Rules }
+
+// Enough stations for the mean hour to keep them between a third busy and twice overloaded.
+fn stations_for(edit rng: random.Rng, hourly: Int, seconds: Int) -> Size {
+  max((hourly * seconds * rng.between(50, 300)).ceil_div(3600 * 100), 1)
+}
+
+fn random_site(seed: Int) -> Site {
+  var rng = random.new(seed)
+  rules = Rules {
+    check_in_seconds: rng.between(30, 120),
+    interpreting_seconds: rng.between(120, 400),
+    booth_seconds: rng.between(30, 120),
+    contest_seconds: rng.between(5, 20),
+  }
+
+  busiest = rng.between(40, 200)
+  arrivals = List.filled_by(
+    rng.between(1, 6),
+    _ => u16(if rng.chance(0.1) { 0 } else { rng.between(20, busiest) }),
+  )
+  var site = Precinct { ..precinct("Elm", 0), arrivals, contests: u16(rng.below(20)) }
+  hourly = site.voters() / arrivals.size
+  var setup = setup_of(
+    stations_for(edit rng, hourly, rules.check_in_seconds),
+    stations_for(edit rng, hourly, rules.booth_seconds + rules.contest_seconds * site.contests),
+  )
+
+  for language in ["Korean", "Spanish"] {
+    if rng.chance(0.5) { continue }
+    voters = site.voters() * rng.between(10, 40) / 100
+    site.languages.push(LanguageNeed { language, voters: u32(voters) })
+    setup.interpreters.push(
+      stations_for(edit rng, voters / arrivals.size, rules.interpreting_seconds)
+    )
+  }
+
+  Site { precinct: site, setup, rules }
+}
+
+// The model is an approximation, so no tight bound holds everywhere. It treats many stations as one
+// fast one, and overstates a line that's barely keeping up. It understates the wait of someone who
+// stands in two lines at once, by taking the longer of two means.
+fn is_near(estimated: Seconds, simulated: F64) -> Bool {
+  simulated * 2.0 / 3.0 - 60.0 <= F64(estimated) <= simulated * 2.0 + 60.0
+}
+
+test "on varied precincts, each line is near a simulation, and the worst is usually a little long" {
+  set_time_limit(120s)
+  var ratios = List<F64>()
+  for seed in 0..100 {
+    Site { precinct, setup, rules } = random_site(seed)
+    waits = estimate(precinct, setup, rules)
+    simulated = play_out(precinct, setup, rules)
+    expect is_near(waits.worst, simulated.worst)
+    expect is_near(waits.check_in, simulated.check_in) and is_near(waits.voting, simulated.voting)
+    for at, wait in waits.interpreters { expect is_near(wait, simulated.interpreters[at]) }
+    if simulated.worst > 0.0 { ratios.push(F64(waits.worst) / simulated.worst) }
+  }
+
+  expect 1.1 <= ratios.sorted_by(ratio => ratio)[ratios.size / 2] <= 1.25
 }
