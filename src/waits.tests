@@ -244,3 +244,128 @@ test "on varied precincts, each line is near a simulation, and the worst is usua
 
   expect 1.1 <= ratios.sorted_by(ratio => ratio)[ratios.size / 2] <= 1.25
 }
+
+// Those bounds are too wide to notice a small slip, so the tests below are exact to the second.
+
+// How long one station takes for a voter in each line: check-in, the booths, and then each
+// language.
+fn service_times(site: Site) -> List<Int> {
+  rules = site.rules
+  ballot = rules.booth_seconds + rules.contest_seconds * site.precinct.contests
+  [Int(rules.check_in_seconds), ballot]
+    + site.precinct.languages.map(_ => Int(rules.interpreting_seconds))
+}
+
+// What part of the voters a line has, and the time between two leaving it while it's busy.
+data Flow { share: F64, gap: F64 }
+
+fn flows(site: Site) -> List<Flow> {
+  voters = F64(max(site.precinct.voters(), 1))
+  shares = [1.0, 1.0] + site.precinct.languages.map(need => F64(need.voters) / voters)
+  stations = [site.setup.desks, site.setup.booths] + site.setup.interpreters
+  times = service_times(site)
+  List.filled_by(times.size, line => Flow {
+    share: shares[line],
+    gap: F64(times[line]) / F64(stations[line]),
+  })
+}
+
+fn line_waits(waits: Waits) -> List<Seconds> { [waits.check_in, waits.voting] + waits.interpreters }
+
+fn is_within_a_second(seconds: Seconds, exact: F64) -> Bool { (F64(seconds) - exact).abs() <= 1.0 }
+
+test "on a long, steady day, every line settles at the wait that queueing theory gives" (
+  seed: u32,
+) {
+  var site = random_site(seed)
+  hourly = 10 + seed % 200
+  site.precinct.arrivals = List.filled(24, u16(hourly))
+  for at, edit need in site.precinct.languages { need.voters = u32(24 * hourly / (3 + at)) }
+
+  // With three times the stations that it needs, no line takes long to settle.
+  times = service_times(site)
+  stations: List<Size> = times.map(seconds => (hourly * seconds * 3).ceil_div(3600))
+  site.setup = setup_of(stations[0], stations[1], copy stations[2..])
+  expected = flows(site).map(flow => {
+    busy = F64(hourly) * flow.share * flow.gap / 3600.0
+    flow.gap * busy / (1.0 - busy)
+  })
+
+  waits = estimate(site.precinct, site.setup, site.rules)
+  for line, wait in line_waits(waits) { expect is_within_a_second(wait, expected[line]) }
+  inside = expected[1..].max_by(wait => wait) else panic("there's a line for the booths")
+  expect is_within_a_second(waits.worst, expected[0] + inside)
+}
+
+test "no hour's wait is less than the work that has piled up, however evenly voters come" (
+  seed: u32,
+) {
+  site = random_site(seed)
+  waits = estimate(site.precinct, site.setup, site.rules)
+  for flow in flows(site) {
+    var backlog = 0.0
+    for hour, voters in site.precinct.arrivals {
+      backlog = max(backlog + F64(voters) * flow.share * flow.gap - 3600.0, 0.0)
+      if voters > 0 { expect F64(waits.by_hour[hour]) >= backlog - 1.0 }
+    }
+  }
+}
+
+// Finds the wait after a batch by halving, from the equation that waits.stet solves as a quadratic.
+fn settled_wait(backlog: F64, span: F64, gap: F64) -> F64 {
+  var low = 0.0, high = backlog
+  for _ in 0..60 {
+    wait = (low + high) / 2.0
+    if wait + span * wait / (gap + wait) < backlog { low = wait } else { high = wait }
+  }
+
+  low
+}
+
+// A plain version of the model. Returns the wait in each line, for each five minutes' voters.
+fn modeled_batches(site: Site) -> List<List<F64>> {
+  lines = flows(site)
+  var batches = List<List<F64>>(), before = List.filled(lines.size, 0.0)
+  for batch in 0..site.precinct.arrivals.size * 12 {
+    voters = F64(site.precinct.arrivals[batch / 12]) / 12.0
+    var after = List<F64>()
+    for line, flow in lines {
+      span = if line == 0 { 300.0 } else { 300.0 + after[0] - before[0] }
+      after.push(settled_wait(before[line] + voters * flow.share * flow.gap, span, flow.gap))
+    }
+
+    batches.push(after.map(wait => if voters > 0.0 { wait } else { 0.0 }))
+    before = after
+  }
+
+  batches
+}
+
+fn longest(waits: [F64]) -> F64 { waits.max_by(wait => wait) else panic("there's a wait") }
+
+test "every wait agrees with a plain version of the model" (seed: u32) {
+  site = random_site(seed)
+  waits = estimate(site.precinct, site.setup, site.rules)
+  batches = modeled_batches(site)
+  for line, wait in line_waits(waits) {
+    expect is_within_a_second(wait, longest(batches.map(batch => batch[line])))
+  }
+
+  totals = batches.map(batch => batch[0] + longest(batch[1..]))
+  expect is_within_a_second(waits.worst, longest(totals))
+  expect waits.by_hour.size == site.precinct.arrivals.size
+  for hour, wait in waits.by_hour {
+    expect is_within_a_second(wait, longest(totals[12 * hour..12 * hour + 12]))
+  }
+}
+
+test "another station never makes any hour's wait longer, under any rules" (seed: u32) {
+  Site { precinct, setup, rules } = random_site(seed)
+  now = estimate(precinct, setup, rules)
+  languages = List.filled_by(setup.interpreters.size, language => Line.language(language))
+  for line in languages + [:check_in, :voting] {
+    for hour, wait in estimate(precinct, setup.extended([line]), rules).by_hour {
+      expect wait <= now.by_hour[hour]
+    }
+  }
+}
