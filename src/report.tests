@@ -1,3 +1,4 @@
+import ./election { LanguageNeed }
 import ./polling { allocate }
 import ./samples { crew, election_of, precinct, spanish, worker }
 
@@ -34,4 +35,14 @@ test "a closed precinct and a missing interpreter stand out" {
 test "an id can't add a line to the report" {
   plan = allocate(election_of([], [worker("ann\nStaff\u{1b}", [])]))
   expect text(plan).contains("workers: ann\u{fffd}Staff\u{fffd}\n")
+}
+
+test "the wait for an interpreter is that of the language with the longest line" {
+  (korean, spanish_voters) = each((u32(24), u32(8)), (u32(8), u32(24)))
+  elm = precinct("Elm", 30, [
+    LanguageNeed { language: "Korean", voters: korean },
+    spanish(spanish_voters),
+  ])
+  plan = allocate(election_of([elm], crew(1, 8, 1) + [worker("k0", [:interpreter], ["Korean"])]))
+  expect wait_cells(plan.assignments[0])[2] == "5.0"
 }

@@ -23,3 +23,10 @@ expect_text err 'no such file or folder'
 
 expect_exit 0 "$PROGRAM" --help
 expect_text out usage
+
+# A plan that couldn't be written mustn't pass for one that was.
+if [ -w /dev/full ]; then
+  echo '{"desks": 0, "booths": 0, "precincts": [], "workers": []}' > empty.json
+  expect_exit 3 sh -c '"$PROGRAM" empty.json > /dev/full'
+  expect_text err 'the output is incomplete'
+fi

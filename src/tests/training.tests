@@ -217,6 +217,12 @@ test "a promised wait is shorter than the plan's, and the largest saving comes f
   expect savings.all(saved => saved > 0) and savings.reversed().is_sorted()
 }
 
+test "a precinct isn't promised two waits for training in the same roles" (seed: u32) {
+  advice = allocate(any_town(seed)).training.filter(training => training.gain is :cuts_wait_to(_))
+  kinds = advice.map(training => (training.precinct, training.courses.map(course => course.role)))
+  expect Set.of(kinds).size == advice.size
+}
+
 test "the shortest wait that training could have given a precinct is promised" (seed: u32) {
   election = any_town(seed)
   plan = allocate(election)
