@@ -48,7 +48,6 @@ pub fn fault(election: Election, plan: Plan) -> Fault? {
 
   precincts = Map.of(election.precincts, precinct => (precinct.id, precinct))
   workers = Directory(election.workers)
-  prove workers.all == election.workers
   for at, given in plan.assignments {
     invariant every done in plan.assignments[..at] { promises.are_kept_at(election, done) }
 

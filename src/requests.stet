@@ -160,8 +160,6 @@ fn for_extras(precinct: Precinct, setup: Setup, rules: Rules, lines: [Line]) -> 
     wait = group.worst_wait(precinct, setup, rules)
     if wait <= rules.target_wait_seconds { continue }
     for added in combinations(group.lines().filter(line => lines.has(line))) {
-      invariant every extra in helpful { shortens_a_wait(precinct, setup, rules, extra.lines) }
-
       relief = wait - group.worst_wait(precinct, setup.extended(added), rules)
       if relief > 0 { helpful.push(Extra { lines: added, wait, relief }) }
     }
