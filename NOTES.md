@@ -10,7 +10,7 @@
 1. Nobody is given two jobs, and no desk or booth is promised to two precincts. So a supervisor who
    speaks Spanish doesn't also count as the Spanish interpreter.
 2. No desk opens without its staff: two clerks, and a supervisor for every four desks or part of four.
-   The office can change both numbers.
+   The office can change both numbers. No precinct holds more clerks or supervisors than that.
 3. Nobody is given a job that they aren't trained for or can't travel to, and no room is overfilled.
 4. No extra is handed out until every minimum is met or reported as impossible, and a minimum is
    only called impossible if no rearranging of the workers could meet it without undoing another.

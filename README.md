@@ -103,30 +103,57 @@ would have done a little better.
 A wait is the expected time in line of a voter who arrives at the worst moment, through check-in and
 then for a booth and any interpreter. src/waits.stet describes the model.
 
+A training line says what the trainees could do at that precinct. If you train them and plan again,
+they go to the most urgent request that they can fill, which may be somewhere else.
+
 ## What's proved, checked and tested
 
-**Proved**
+**Proved.** These say nothing of a call that crashes or never ends.
+- An election is refused if it repeats an id or a precinct's language, or if more voters need an
+  interpreter than arrive, and for no other reason. Reading it from JSON is only tested.
 - The ledger of equipment never gives out more desks or booths than there are, loses none, and
-  overfills no room.
+  overfills no room. It refuses only what isn't there or wouldn't fit.
+- The tests of whether a worker is trained for a job, and can travel to it, follow the rules above.
+  Matching workers to jobs is only tested, and its result is checked on every call.
 - The crew that's asked for with a new desk has its clerks, and a supervisor whenever one is due. The
   ledger only opens a station if the latest hiring at that precinct succeeded.
-- Of two turns, the more urgent goes first, and a tie goes to the earlier precinct. Working out the
-  urgencies, and sorting the precincts by id, are only tested.
+- No stage begins until the one before it has ended.
+- Before the extras, a precinct asks only to open or for a station that it's short of. Its urgency is
+  its voters, the voters who need that interpreter, or its estimated worst wait, by the stage.
+- An extra is only asked for if, by the estimate, it shortens the wait of a group that's above the
+  target. Who's in each group, the estimate and an extra's urgency are only tested.
+- Precincts are sorted by id, and of two turns, the more urgent goes first, or else the earlier
+  precinct. That the planner takes every turn in that order is only tested.
 
-**Checked on every call.** If one of these were broken, the program would stop with no plan.
+**Checked on every call.** If one of these were broken, the program would stop with no plan. The
+audit shares no function with the planner. For the first four, it's proved that a plan can't pass it
+without keeping them (src/promises.stet). That the planner always passes is only tested.
 - Every worker is listed exactly once, in a job that they're qualified for and can reach, or as spare.
-- The desks and booths add up to the supply and fit their rooms, and every desk has its staff.
-- Every minimum is met or reported, and none is unsettled when the first extra is handed out.
+- Every precinct is listed once. The desks and booths add up to the supply and fit their rooms.
+- Each precinct has exactly the clerks and supervisors that its desks need.
+- A closed precinct holds no workers or equipment, and an open one has a desk and a booth.
+- A precinct has interpreters only for the languages that it lists.
+- The shortfalls are exactly the minimums that aren't met, and none is unsettled when the first extra
+  is handed out.
 
-**Only tested**
-- A minimum is only reported if it can't be met without undoing another, and no single spare station
-  could still shorten any group's wait that's above the target. Both are compared with a separate
-  matching algorithm, on random towns.
-- Extras go to the worst wait of any group that they can shorten. That's compared with a slow model,
-  on random towns.
-- The order of the input changes nothing, and ties go as published.
-- The suggested training would fill the jobs that it says.
-- The waits. On a sample precinct they're within two minutes and a tenth of a voter-by-voter
-  simulation. They haven't been compared with a real election.
+**Only tested,** mostly on random towns of up to seven precincts. The slow model in
+src/tests/model.tests plans a town from nothing, with a separate matching algorithm. It uses the
+program's own estimate of waits.
+- The minimums are met in the published order, and extras go to the worst wait of any group that they
+  can shorten. Every precinct gets the same stations as in the model.
+- A minimum is only reported if it can't be met without undoing another, and the reason that's given
+  is true. No single spare station could still shorten any group's wait that's above the target.
+- The order of the input changes nothing. Identical precincts differ only if the second id couldn't
+  have what the first has, even in exchange for its own.
+- Each training line would have let a refused request through, with exactly the wait that it promises.
+  That includes lines for several languages. No minimum that training could have met is left out.
+- The waits, which haven't been compared with a real election. They agree to the second with a plain
+  version of the same model, and with the formula for a steady line at one station.
+- How near the waits are to a voter-by-voter simulation. On a hundred varied precincts, each is between
+  two thirds and twice the simulated wait, give or take a minute, and the worst wait is typically 15%
+  too long. They run longest where many stations barely keep up, and shortest for voters who wait for
+  both a booth and an interpreter. One sample precinct is within two minutes and a tenth, but about one
+  in six isn't.
+- The report's text, on a few fixed towns.
 - A county with 5,000 precincts and 30,000 workers, which takes a few seconds. The slowest case
-  found at that size, with just two untrained workers left to suggest everywhere, takes 40 seconds.
+  found at that size, with just two untrained workers left to suggest everywhere, takes 90 seconds.
