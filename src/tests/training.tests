@@ -1,4 +1,4 @@
-import ../election { Election, LanguageNeed, Place, Skill, Worker }
+import ../election { Election, LanguageNeed, Place, Precinct, Skill, Worker }
 import ../plan { Course, Gain, Training }
 import ../polling { allocate }
 import ../samples {
@@ -86,6 +86,15 @@ test "two languages with long lines are both in the suggestion that cuts the wor
   expect plan.assignments[0].waits is some(now) and now.worst > promised
   expect allocate(after(training, election)).assignments[0].waits is some(then)
     and then.worst <= promised
+}
+
+test "the same two courses aren't suggested twice, in a different order" {
+  arrivals: List<u16> = [126, 155, 112, 84, 84, 112, 84, 84, 98, 126, 169, 112, 56]
+  elm = Precinct { ..precinct("Elm", 0, [spanish(236)]), arrivals, contests: 7, room_m2: 60 }
+  workers = crew(1, 3, 1) + [worker("dee", [:clerk], ["Spanish"]), worker("eve", [])]
+  advice = allocate(election_of([elm], workers)).training
+  expect advice.map(training => training.courses.map(course => course.worker).sorted())
+    == [["dee", "eve"]]
 }
 
 test "training that wouldn't cut the precinct's worst wait isn't suggested" {
