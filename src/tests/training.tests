@@ -1,6 +1,7 @@
 import ../election { Election, LanguageNeed, Place, Precinct, Skill, Worker }
 import ../plan { Course, Gain, Training }
 import ../polling { allocate }
+import ../roles { Role }
 import ../samples {
   crew, election_of, multilingual_town, precinct, random_election, spanish, varied_town, worker,
 }
@@ -226,10 +227,26 @@ test "a promised wait is shorter than the plan's, and the largest saving comes f
   expect savings.all(saved => saved > 0) and savings.reversed().is_sorted()
 }
 
-test "a precinct isn't promised two waits for training in the same roles" (seed: u32) {
-  advice = allocate(any_town(seed)).training.filter(training => training.gain is :cuts_wait_to(_))
-  kinds = advice.map(training => (training.precinct, training.courses.map(course => course.role)))
-  expect Set.of(kinds).size == advice.size
+fn courses_in(training: Training, role: Role) -> Int {
+  training.courses.count(course => course.role == role)
+}
+
+test "a line that takes all the training of another at its precinct promises a shorter wait" (
+  seed: u32,
+) {
+  advice = allocate(any_town(seed)).training
+  for at, training in advice {
+    promised = promised_wait(training.gain) else continue
+    for other_at, other in advice {
+      if other_at == at or other.precinct != training.precinct { continue }
+      rival = promised_wait(other.gain) else continue
+      if other.courses.all(
+        course => courses_in(other, course.role) <= courses_in(training, course.role)
+      ) {
+        expect promised < rival
+      }
+    }
+  }
 }
 
 test "the shortest wait that training could have given a precinct is promised" (seed: u32) {
