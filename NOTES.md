@@ -51,7 +51,8 @@
 - Training for an extra is only suggested if it would cut the precinct's worst wait, which may take
   interpreters for several languages. The wait that it promises is for the stations that the precinct
   had when it was refused, so later extras can make the real one much shorter. A station that's
-  refused isn't asked for again. Of a precinct's lines for the same roles, only the best is shown.
+  refused isn't asked for again. A line is left out if another for that precinct promises as much,
+  with training in the same roles or only some of them.
 - A refusal gives one reason, which was true when the request was made: floor space, then desks, then
   booths, and then a role that more people were needed for. There may have been others too.
 - "Short of" names whatever was refused to any group there, even one that doesn't have the worst wait.

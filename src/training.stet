@@ -3,8 +3,8 @@ import ./plan { Assignment, Training }
 import ./roles { Role }
 
 // Returns the suggestions that meet a minimum, in the order given, and then those that shorten a
-// wait, by how much. It leaves out any that the finished plan already beats, and keeps only the
-// best of those that need the same roles at one precinct.
+// wait, by how much. It leaves out any that the finished plan already beats, and any whose
+// precinct could do as well with no more training.
 pub fn ranked(suggestions: [Training], assignments: [Assignment]) -> List<Training> {
   worst_waits = Map.of(assignments, given => (given.precinct, given.waits?.worst))
   var advice = List<Training>(), savings = List<(Int, Training)>()
@@ -18,12 +18,19 @@ pub fn ranked(suggestions: [Training], assignments: [Assignment]) -> List<Traini
     if shorter < worst { savings.push((worst - shorter, suggestion)) }
   }
 
-  savings.sort_by(((saved, _)) => -saved)
-  var covered = Set<(Text, List<Role>)>()
-  for (_, suggestion) in savings {
-    roles = suggestion.courses.map(course => course.role)
-    if covered.add((suggestion.precinct, roles)) { advice.push(suggestion) }
+  savings.sort_by(((saved, training)) => (-saved, training.courses.size))
+  var shown = Map<Text, List<List<Role>>>()
+  for (_, training) in savings {
+    roles = training.courses.map(course => course.role)
+    edit better = shown.get_or_insert(training.precinct, [])
+    if better.any(other => includes(roles, other)) { continue }
+    better.push(roles)
+    advice.push(training)
   }
 
   advice
+}
+
+fn includes(roles: [Role], others: [Role]) -> Bool {
+  others.all(role => others.count(each => each == role) <= roles.count(each => each == role))
 }
