@@ -65,6 +65,19 @@ test "a second supervisor would cut the wait at least as far as promised" {
     and then.worst <= promised
 }
 
+test "a supervisor is suggested for a desk that was refused while booths were still short" {
+  arrivals: List<u16> = [265, 324, 236, 177, 177, 236, 177, 177, 206, 265, 354, 236, 118]
+  elm = Precinct { ..precinct("Elm", 0), arrivals, contests: 17, room_m2: 150 }
+  election = election_of([elm], crew(1, 11), desks: 5)
+  plan = allocate(election)
+  expect plan.assignments[0].waits is some(now) and now.worst / 60 == 39
+  expect plan.training.size == 1
+  expect plan.training[0].courses == [Course { worker: "c7", role: :supervisor }]
+  expect plan.training[0].gain is :cuts_wait_to(promised) and promised / 60 == 14
+  expect allocate(after(plan.training[0], election)).assignments[0].waits is some(then)
+    and then.worst / 60 == 14
+}
+
 test "the training that saves the most time comes first" {
   plan = allocate(election_of([precinct("Elm", 250), precinct("Oak", 400)], crew(2, 19)))
   expect plan.training.map(training => training.precinct) == ["Oak", "Elm"]
