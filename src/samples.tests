@@ -203,3 +203,36 @@ pub fn multilingual_town(seed: Int) -> Election {
 
   election_of(precincts, workers)
 }
+
+// A town with a long day, where each line is near its capacity at the peaks. There are people to
+// train, and a precinct goes on getting other stations long after one has been refused.
+pub fn busy_town(seed: Int) -> Election {
+  var rng = random.new(seed)
+  precincts = List.filled_by(1 + rng.below(2), at => {
+    busiest = rng.between(60, 180)
+    Precinct {
+      id: "p{at}",
+      place: center,
+      arrivals: List.filled_by(8, _ => u16(rng.between(busiest / 2, busiest))),
+      contests: u16(rng.between(4, 24)),
+      room_m2: pick<u16>(edit rng, [45, 60, 90]),
+      languages: town_languages.filter(_ => rng.chance(0.5)).map(language => {
+        LanguageNeed { language, voters: u32(rng.between(busiest / 4, busiest)) }
+      }),
+    }
+  })
+
+  var workers = crew(precincts.size, precincts.size * rng.between(3, 7), rng.below(5))
+  for at in 0..precincts.size { workers.push(worker("k{at}", [:interpreter], ["Korean"])) }
+  for at in 0..rng.between(1, 4) {
+    workers.push(Worker { ..worker("u{at}", []), speaks: town_languages.filter(_ => rng.chance(0.5)) })
+  }
+
+  Election {
+    ..election_of(precincts, workers, booths: u32(precincts.size * rng.between(10, 25))),
+    rules: Rules {
+      desks_per_supervisor: rng.between(2, 4),
+      target_wait_seconds: pick<u32>(edit rng, [0, 300]),
+    },
+  }
+}

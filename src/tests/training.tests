@@ -3,7 +3,8 @@ import ../plan { Course, Gain, Training }
 import ../polling { allocate }
 import ../roles { Role }
 import ../samples {
-  crew, election_of, multilingual_town, precinct, random_election, spanish, varied_town, worker,
+  busy_town, crew, election_of, multilingual_town, precinct, random_election, spanish, varied_town,
+  worker,
 }
 import ../setup { Line, Setup }
 import ../waits
@@ -136,7 +137,7 @@ test "a more urgent minimum isn't overlooked when it takes training elsewhere" {
 }
 
 fn any_town(seed: Int) -> Election {
-  each(random_election(seed), varied_town(seed), multilingual_town(seed))
+  each(random_election(seed), varied_town(seed), multilingual_town(seed), busy_town(seed))
 }
 
 fn all_trained(election: Election) -> Election {
@@ -276,6 +277,30 @@ test "the shortest wait that training could have given a precinct is promised" (
       .filter(training => training.precinct == given.precinct)
       .filter_map(training => promised_wait(training.gain))
     expect promised.min() == possible.min()
+  }
+}
+
+// This looks only at the finished plan, and not at when anything was refused.
+test "if training could staff a station that cuts a worst wait, at least that much is promised" (
+  seed: u32,
+) {
+  election = any_town(seed)
+  plan = allocate(election)
+  setups = plan.assignments.map(setup_of)
+  for at, site in election.precincts {
+    now = plan.assignments[at].waits else continue
+    if now.worst <= election.rules.target_wait_seconds { continue }
+    advice = plan.training.filter(training => training.precinct == site.id)
+    for line in model.staffed_lines(setups[at]) {
+      // A desk that's a minimum has a line of its own, which promises no wait.
+      if line is :check_in and setups[at].desks < site.min_desks { continue }
+      var larger = copy setups
+      larger[at] = setups[at].extended([line])
+      later = waits.estimate(site, larger[at], election.rules).worst
+      if later < now.worst and is_possible(all_trained(election), larger) {
+        expect advice.any(training => training.gain is :cuts_wait_to(wait) and wait <= later)
+      }
+    }
   }
 }
 
