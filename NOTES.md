@@ -49,10 +49,11 @@
   were there. Those people may since have been given less urgent jobs, or used for other suggestions.
   A suggestion doesn't always name the fewest people, and never has anyone learn a language.
 - Training for an extra is only suggested if it would cut the precinct's worst wait, which may take
-  interpreters for several languages. The wait that it promises is for the stations that the precinct
-  had when it was refused, so later extras can make the real one much shorter. A station that's
-  refused isn't asked for again. A line is left out if another for that precinct promises as much,
+  interpreters for several languages. A line is left out if another for that precinct promises as much,
   with training in the same roles or only some of them.
+- A promised wait is for the desks and interpreters that the precinct had when it was refused, and as
+  many of the plan's booths as would still fit. It can be below the target, where a new plan would
+  stop. An extra that training could staff is asked for again whenever its precinct gets more staff.
 - A refusal gives one reason, which was true when the request was made: floor space, then desks, then
   booths, and then a role that more people were needed for. There may have been others too.
 - "Short of" names whatever was refused to any group there, even one that doesn't have the worst wait.

@@ -1,12 +1,12 @@
 // Hands out stations one request at a time, the most urgent first.
 import ./election { Election, Name }
 import ./ledger { Ledger }
-import ./plan { Assignment, Course, Gain, Interpreters, Need, Obstacle, Plan, Shortfall, Training }
+import ./plan { Assignment, Course, Interpreters, Need, Obstacle, Plan, Shortfall }
 import ./requests { Request, Stage, Turn, goes_before, lines_of }
 import ./roles { Role }
 import ./roster { Job, Roster, Trainee }
 import ./setup { Line }
-import ./training
+import ./training { Suggestion }
 import ./waits { Waits }
 
 type Planner {
@@ -17,8 +17,12 @@ type Planner {
   // For each precinct, the lines that can't grow. Nothing that's granted is ever taken back, so a
   // line that's blocked stays blocked.
   blocked: List<Map<Line, Obstacle>>,
+
+  // For each precinct, the lines that could have an extra station only with training. They're asked
+  // for again whenever it gets more staff, since the training may then be worth more.
+  set_aside: List<List<Line>>,
   obstacles: List<List<Obstacle>>,
-  suggestions: List<Training> = [],
+  suggestions: List<Suggestion> = [],
 }
 
 // If there are trainees, training them would remove the obstacle.
@@ -49,6 +53,7 @@ pub fn run(election: Election) -> Plan {
     ledger: Ledger(election),
     roster: Roster(election),
     blocked: List.filled(election.precincts.size, Map()),
+    set_aside: List.filled(election.precincts.size, []),
     obstacles: List.filled(election.precincts.size, []),
   }
 
@@ -73,8 +78,8 @@ fn Planner.serve(edit self, stage: Stage) {
         @suggest_joint_training(precinct, request.lines)
       }
 
-      @note_obstacle(stage, precinct, request.lines, refusal.obstacle)
-      pending[precinct].retain(other => other.lines.all(line => not @blocked[precinct].has(line)))
+      @note_refusal(stage, precinct, request.lines, refusal)
+      pending[precinct].retain(other => other.lines.all(line => @may_ask_for(precinct, line)))
     } else {
       pending[precinct] = @requests(stage, precinct)
     }
@@ -90,11 +95,15 @@ fn queue_up(edit turns: Heap<Turn>, precinct: Size, wanted: [Request]) {
 
 fn Planner.requests(self, stage: Stage, precinct: Size) -> List<Request> {
   site = @election.precincts[precinct]
-  requests.for_stage(stage, site, @ledger.setups[precinct], @election.rules, @unblocked(precinct))
+  requests.for_stage(stage, site, @ledger.setups[precinct], @election.rules, @askable(precinct))
 }
 
-fn Planner.unblocked(self, precinct: Size) -> List<Line> {
-  lines_of(@election.precincts[precinct]).filter(line => not @blocked[precinct].has(line))
+fn Planner.askable(self, precinct: Size) -> List<Line> {
+  lines_of(@election.precincts[precinct]).filter(line => @may_ask_for(precinct, line))
+}
+
+fn Planner.may_ask_for(self, precinct: Size, line: Line) -> Bool {
+  not @blocked[precinct].has(line) and not @set_aside[precinct].has(line)
 }
 
 // Opens a station for each of these lines, or changes nothing and says why.
@@ -117,21 +126,21 @@ fn Planner.try_to_grant(edit self, precinct: Size, lines: [Line]) -> Refusal? {
   }
 
   @ledger.grant(precinct, lines)
+  if not crew.is_empty() { @set_aside[precinct].clear() }
   none
 }
 
-fn Planner.note_obstacle(
-  edit self,
-  stage: Stage,
-  precinct: Size,
-  lines: [Line],
-  obstacle: Obstacle,
-) {
+fn Planner.note_refusal(edit self, stage: Stage, precinct: Size, lines: [Line], refusal: Refusal) {
+  obstacle = refusal.obstacle
   @obstacles[precinct].push_unique(obstacle)
   if stage is :opening {
     for line in lines_of(@election.precincts[precinct]) { @blocked[precinct][line] = obstacle }
   } else if lines is [line] {
-    @blocked[precinct][line] = obstacle
+    if stage is :extras and not refusal.trainees.is_empty() {
+      @set_aside[precinct].push(line)
+    } else {
+      @blocked[precinct][line] = obstacle
+    }
   }
 }
 
@@ -143,31 +152,23 @@ fn Planner.suggest_training(
   trainees: [Trainee],
 ) {
   if trainees.is_empty() { return }
-  site = @election.precincts[precinct]
-  gain: Gain = match stage {
-    :opening => :opens
-    :first_interpreters | :other_minimums => :meets_minimum
-    :extras => {
-      setup = @ledger.setups[precinct].extended(lines)
-      :cuts_wait_to(waits.estimate(site, setup, @election.rules).worst)
-    }
-  }
-
   courses = trainees.map(trainee => {
     Course { worker: @election.workers[trainee.worker].id, role: trainee.role }
   })
 
-  @suggestions.push(Training { precinct: site.id, courses, gain })
+  setup = @ledger.setups[precinct].extended(lines)
+  @suggestions.push(Suggestion { stage, precinct, setup, courses })
 }
 
 // An extra is for one group, but training is for the precinct's worst wait, which may take
-// interpreters for several languages at once. This has to come before the refused line is blocked.
+// interpreters for several languages at once. This has to come before the refusal is noted.
 fn Planner.suggest_joint_training(edit self, precinct: Size, refused: [Line]) {
   site = @election.precincts[precinct]
   setup = @ledger.setups[precinct]
-  sets = requests.with_other_languages(site, setup, @election.rules, refused, @unblocked(precinct))
+  sets = requests.with_other_languages(site, setup, @election.rules, refused, @askable(precinct))
   for lines in sets {
     refusal = @try_to_grant(precinct, lines) else panic("a part of this has just been refused")
+    if refusal.trainees.is_empty() { return }  // Each set includes the one before it.
     @suggest_training(:extras, precinct, lines, refusal.trainees)
   }
 }
@@ -207,11 +208,10 @@ fn Planner.finish(self, take shortfalls: List<Shortfall>) -> Plan {
     }
   }
 
-  assignments = List.filled_by(@election.precincts.size, precinct => @assignment(precinct, staff))
   Plan {
-    training: training.ranked(@suggestions, assignments),
-    assignments,
+    assignments: List.filled_by(@election.precincts.size, precinct => @assignment(precinct, staff)),
     shortfalls,
+    training: training.ranked(@suggestions, @election, @ledger.setups),
     spare_workers,
     spare_desks: @ledger.spare_desks,
     spare_booths: @ledger.spare_booths,

@@ -196,7 +196,7 @@ fn combinations(lines: [Line]) -> List<List<Line>> {
 
 // Where other languages have lines about as long, one more interpreter does little for the
 // precinct's worst wait. Returns the request with more and more languages added from `lines`, the
-// longest line first, each time that this cuts the worst wait further.
+// longest line first.
 pub fn with_other_languages(
   precinct: Precinct,
   setup: Setup,
@@ -208,14 +208,5 @@ pub fn with_other_languages(
   languages = lines.filter(line => line is :language(_)).sorted_by(line => -now.at(line))
   own = languages.find_where(line => request.has(line)) else return []
   equipment = request.filter(line => line is :check_in | :voting)
-  var shortest = waits.estimate(precinct, setup.extended(request), rules).worst
-  var sets = List<List<Line>>()
-  for count in own + 1..=languages.size {
-    added = languages[..count] + equipment
-    worst = waits.estimate(precinct, setup.extended(added), rules).worst
-    if worst < shortest { sets.push(added) }
-    shortest = min(shortest, worst)
-  }
-
-  sets
+  List.filled_by(languages.size - own, more => languages[..=own + more] + equipment)
 }

@@ -225,7 +225,10 @@ pub fn busy_town(seed: Int) -> Election {
   var workers = crew(precincts.size, precincts.size * rng.between(3, 7), rng.below(5))
   for at in 0..precincts.size { workers.push(worker("k{at}", [:interpreter], ["Korean"])) }
   for at in 0..rng.between(1, 4) {
-    workers.push(Worker { ..worker("u{at}", []), speaks: town_languages.filter(_ => rng.chance(0.5)) })
+    workers.push(Worker {
+      ..worker("u{at}", []),
+      speaks: town_languages.filter(_ => rng.chance(0.5)),
+    })
   }
 
   Election {

@@ -1,21 +1,34 @@
 // Chooses which suggestions for training to report.
-import ./plan { Assignment, Training }
+import ./election { Election, Precinct, Rules }
+import ./plan { Course, Gain, Training }
+import ./requests { Stage }
 import ./roles { Role }
+import ./setup { Setup }
+import ./waits
+
+// A request that these courses would have let through, and the setup that it would have made.
+pub data Suggestion { stage: Stage, precinct: Size, setup: Setup, courses: List<Course> }
 
 // Returns the suggestions that meet a minimum, in the order given, and then those that shorten a
-// wait, by how much. It leaves out any that the finished plan already beats, and any whose
-// precinct could do as well with no more training.
-pub fn ranked(suggestions: [Training], assignments: [Assignment]) -> List<Training> {
-  worst_waits = Map.of(assignments, given => (given.precinct, given.waits?.worst))
+// wait, by how much. It leaves out any that the finished plan's `setups` already beat, and any
+// whose precinct could do as well with no more training.
+pub fn ranked(suggestions: [Suggestion], election: Election, setups: [Setup]) -> List<Training> {
+  rules = election.rules
   var advice = List<Training>(), savings = List<(Int, Training)>()
-  for suggestion in suggestions {
-    :cuts_wait_to(shorter) = suggestion.gain else {
-      advice.push(suggestion)
+  for Suggestion { stage, precinct, setup, courses } in suggestions {
+    site = election.precincts[precinct]
+    if stage is not :extras {
+      gain: Gain = if stage is :opening { :opens } else { :meets_minimum }
+      advice.push(Training { precinct: site.id, courses, gain })
       continue
     }
 
-    worst = worst_waits[suggestion.precinct] else panic("only an open precinct asks for extras")
-    if shorter < worst { savings.push((worst - shorter, suggestion)) }
+    planned = setups[precinct]
+    promised = waits.estimate(site, with_later_booths(setup, planned, site, rules), rules).worst
+    saved = waits.estimate(site, planned, rules).worst - promised
+    if saved > 0 {
+      savings.push((saved, Training { precinct: site.id, courses, gain: :cuts_wait_to(promised) }))
+    }
   }
 
   savings.sort_by(((saved, training)) => (-saved, training.courses.size))
@@ -29,6 +42,13 @@ pub fn ranked(suggestions: [Training], assignments: [Assignment]) -> List<Traini
   }
 
   advice
+}
+
+// A booth needs no staff, so training wouldn't cost a precinct those that it went on to get, unless
+// a new desk took their floor space.
+fn with_later_booths(wanted: Setup, planned: Setup, site: Precinct, rules: Rules) -> Setup {
+  room_for = (site.room_m2 - wanted.desks * rules.desk_m2) / rules.booth_m2
+  Setup { ..wanted, booths: max(wanted.booths, min(planned.booths, room_for)) }
 }
 
 fn includes(roles: [Role], others: [Role]) -> Bool {

@@ -1,5 +1,5 @@
 import ../election { Election, LanguageNeed, Place, Precinct, Skill, Worker }
-import ../plan { Course, Gain, Training }
+import ../plan { Course, Gain, Plan, Training }
 import ../polling { allocate }
 import ../roles { Role }
 import ../samples {
@@ -73,7 +73,7 @@ test "a supervisor is suggested for a desk that was refused while booths were st
   plan = allocate(election)
   expect plan.assignments[0].waits is some(now) and now.worst / 60 == 39
   expect plan.training.size == 1
-  expect plan.training[0].courses == [Course { worker: "c7", role: :supervisor }]
+  expect plan.training[0].courses == [Course { worker: "c9", role: :supervisor }]
   expect plan.training[0].gain is :cuts_wait_to(promised) and promised / 60 == 14
   expect allocate(after(plan.training[0], election)).assignments[0].waits is some(then)
     and then.worst / 60 == 14
@@ -151,16 +151,19 @@ fn position_of(training: Training, election: Election) -> Size {
     else panic("a suggestion names a precinct")
 }
 
-// What a precinct would have gained if a refused request had been granted.
-fn gain_from(refusal: Refusal, election: Election) -> Gain {
-  Refusal { precinct, wanted, .. } = refusal
-  match refusal.stage {
-    :opening => :opens
-    :first_interpreters | :other_minimums => :meets_minimum
-    :extras => :cuts_wait_to(
-      waits.estimate(election.precincts[precinct], wanted[precinct], election.rules).worst
-    )
+// What a precinct would have gained if a refused request had been granted, and then as many of the
+// plan's booths as still fit.
+fn gain_from(refusal: Refusal, election: Election, plan: Plan) -> Gain {
+  if refusal.stage is :opening { return :opens }
+  if refusal.stage is not :extras { return :meets_minimum }
+  site = election.precincts[refusal.precinct]
+  var setup = refusal.wanted[refusal.precinct]
+  while setup.booths < plan.assignments[refusal.precinct].booths
+      and model.fits(site, setup.extended([:voting]), election.rules) {
+    setup.booths += 1
   }
+
+  :cuts_wait_to(waits.estimate(site, setup, election.rules).worst)
 }
 
 // The request itself and, if it's for an extra interpreter, the same with each set of the languages
@@ -181,15 +184,26 @@ fn with_other_languages(refusal: Refusal, ruled_out: [Line]) -> List<Refusal> {
   })
 }
 
+// How many desks and interpreters the precinct had when it was refused.
+fn staffed_stations(refusal: Refusal) -> Int {
+  wanted = refusal.wanted[refusal.precinct]
+  wanted.desks + wanted.interpreters.sum() - refusal.lines.count(line => line is not :voting)
+}
+
 // The model's refused requests that training could have let through. The model asks again after
-// each grant, but advice is only for the first time that a station was refused.
+// each grant, but there's only new advice for an extra, and only once the precinct has more staff.
 fn teachable(election: Election) -> List<Refusal> {
-  var found = List<Refusal>(), ruled_out = List.filled(election.precincts.size, List<Line>())
+  var found = List<Refusal>(), alone = List<Refusal>()
   for refusal in model.run(election).refusals {
-    edit refused = ruled_out[refusal.precinct]
-    if refusal.lines.any(line => refused.has(line)) { continue }
-    found.append(with_other_languages(refusal, refused))
-    if refusal.lines is [line] { refused.push(line) }
+    ruled_out = alone
+      .filter(earlier => earlier.precinct == refusal.precinct)
+      .filter(earlier => {
+        earlier.stage is not :extras or staffed_stations(earlier) == staffed_stations(refusal)
+      })
+      .flat_map(earlier => earlier.lines)
+    if refusal.lines.any(line => ruled_out.has(line)) { continue }
+    found.append(with_other_languages(refusal, ruled_out))
+    if refusal.lines.size == 1 { alone.push(refusal) }
   }
 
   best_case = all_trained(election)
@@ -200,12 +214,13 @@ test "each suggestion would have let a refused request through, for the gain tha
   seed: u32,
 ) {
   election = any_town(seed)
+  plan = allocate(election)
   refusals = teachable(election)
-  for training in allocate(election).training {
+  for training in plan.training {
     trained = after(training, election)
     expect refusals.any(refusal => {
       refusal.precinct == position_of(training, election)
-        and gain_from(refusal, election) == training.gain
+        and gain_from(refusal, election, plan) == training.gain
         and is_possible(trained, refusal.wanted)
     })
   }
@@ -216,11 +231,12 @@ test "each minimum that training could have met has one suggestion, the most urg
 ) {
   election = any_town(seed)
   expected = teachable(election).filter(refusal => refusal.stage is not :extras)
-  advice = allocate(election).training
+  plan = allocate(election)
+  advice = plan.training
   expect advice.count(training => training.gain is not :cuts_wait_to(_)) == expected.size
   for at, refusal in expected {
     expect position_of(advice[at], election) == refusal.precinct
-    expect advice[at].gain == gain_from(refusal, election)
+    expect advice[at].gain == gain_from(refusal, election, plan)
   }
 }
 
@@ -263,21 +279,28 @@ test "a line that takes all the training of another at its precinct promises a s
   }
 }
 
-test "the shortest wait that training could have given a precinct is promised" (seed: u32) {
-  election = any_town(seed)
+fn expect_shortest_promised(election: Election) {
   plan = allocate(election)
   refusals = teachable(election)
   for at, given in plan.assignments {
     now = given.waits else continue
     possible = refusals
       .filter(refusal => refusal.precinct == at)
-      .filter_map(refusal => promised_wait(gain_from(refusal, election)))
+      .filter_map(refusal => promised_wait(gain_from(refusal, election, plan)))
       .filter(wait => wait < now.worst)
     promised = plan.training
       .filter(training => training.precinct == given.precinct)
       .filter_map(training => promised_wait(training.gain))
     expect promised.min() == possible.min()
   }
+}
+
+test "the shortest wait that training could have given a precinct is promised" (seed: u32) {
+  expect_shortest_promised(any_town(seed))
+}
+
+test "several languages are suggested together, though that only helps once there are booths" {
+  expect_shortest_promised(multilingual_town(80851290))
 }
 
 // This looks only at the finished plan, and not at when anything was refused.
