@@ -52,3 +52,12 @@ county 20002 8000 | sed -e 's/"skills":\[[^]]*\]/"skills":["clerk","supervisor"]
   -e '1s/{/{"rules":{"desks_per_supervisor":1},/' > supervised.json
 timeout 20 "$PROGRAM" --json supervised.json > plan.json
 grep -q '"spare_workers":\["w[0-9]*"\]' plan.json
+
+# Here the workers run out with two left over who have no training. Every precinct is told to train
+# them, which mustn't take a search of the whole county for each one.
+county 20002 8000 | sed -e 's/"skills":\[[^]]*\]/"skills":["clerk","supervisor"]/' \
+  -e '/"w[0-9]*[0-5]"/s/"supervisor"/"interpreter"/' \
+  -e '/"w2000[01]"/s/"skills":\[[^]]*\]/"skills":[]/' > untrained.json
+timeout 50 "$PROGRAM" --json untrained.json > plan.json
+grep -q '"spare_workers":\["w20000","w20001"\]' plan.json
+test "$(grep -o '"courses"' plan.json | wc -l)" -gt 4000
