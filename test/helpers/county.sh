@@ -1,0 +1,28 @@
+# county WORKERS REACH_M writes an election with 5,000 precincts on a map that's 80 km square.
+county() {
+  awk -v workers="$1" -v reach="$2" '
+    function below(n) { seed = (seed * 16807) % 2147483647; return seed % n }
+    function place() { return "{\"x\":" below(80000) ",\"y\":" below(80000) "}" }
+    BEGIN {
+      seed = 1
+      split("Spanish Spanish Spanish Chinese Korean Tagalog Armenian", languages)
+      print "{\"desks\":12000,\"booths\":50000,\"precincts\":["
+      for (p = 0; p < 5000; p++) {
+        busy = 10 + below(150)
+        printf "%s{\"id\":\"p%d\",\"place\":%s,", p ? "," : "", p, place()
+        printf "\"contests\":%d,\"room_m2\":%d,\"arrivals\":[", 8 + below(20), 30 + below(150)
+        for (hour = 0; hour < 13; hour++) printf "%s%d", hour ? "," : "", busy / 2 + below(busy)
+        printf "],\"languages\":["
+        if (below(2)) printf "{\"language\":\"%s\",\"voters\":%d}", languages[1 + below(7)], below(2 * busy)
+        print "]}"
+      }
+      print "],\"workers\":["
+      for (w = 0; w < workers; w++) {
+        printf "%s{\"id\":\"w%d\",\"home\":%s,", w ? "," : "", w, place()
+        printf "\"max_travel_m\":%d,\"skills\":[\"%s\"", reach / 2 + below(reach), below(10) ? "clerk" : "interpreter"
+        printf "%s%s],", below(5) ? "" : ",\"supervisor\"", below(8) ? "" : ",\"interpreter\""
+        printf "\"speaks\":[%s]}\n", below(2) ? "" : "\"" languages[1 + below(7)] "\""
+      }
+      print "]}"
+    }'
+}
