@@ -155,5 +155,6 @@ program's own estimate of waits.
   both a booth and an interpreter. One sample precinct is within two minutes and a tenth, but about one
   in six isn't.
 - The report's text, on a few fixed towns.
-- A county with 5,000 precincts and 30,000 workers, which takes a few seconds. The slowest case
-  found at that size, with just two untrained workers left to suggest everywhere, takes 90 seconds.
+- A county with 5,000 precincts and 30,000 workers, which takes a few seconds. The slowest found at
+  that size take 15, as when two untrained workers are left to suggest everywhere. slow/leftovers.sh
+  times such counties, and is run by hand.

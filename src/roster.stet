@@ -37,6 +37,7 @@ pub type Roster {
   post_ids: Map<Job, Size> = Map(),
   post_of: List<Size?>,  // For each worker, so nobody can have two.
   free: BitSet,
+  near_a_job: BitSet = BitSet(),  // Workers who can reach a precinct that has hired someone.
 
   // Workers whom no chain can release, now or later. Skipping them keeps refusals quick.
   tied_up: Pools = Pools {},
@@ -62,6 +63,15 @@ type Move { worker: Size, from: Size? }
 // A post that the search has reached. Filling it would release `holder` for an earlier vacancy.
 type Vacancy { post: Size, link: Link? }
 type Link { holder: Size, earlier: Size }
+
+// A vacancy that the search has yet to try. Unless the search has a goal, they're tried in the
+// order that they were found. With one, chains that train fewer people go first, and then the
+// nearest.
+type Lead { vacancy: Size, trainees: Int = 0, squared_distance: Int = 0 }
+
+fn is_better(a: Lead, b: Lead) -> Bool {
+  (a.trainees, a.squared_distance, a.vacancy) < (b.trainees, b.squared_distance, b.vacancy)
+}
 
 pub fn Roster.new(election: Election) -> Roster {
   workers = election.workers
@@ -93,7 +103,11 @@ pub fn Roster.hire(edit self, precinct: Size, roles: [Role]) -> Refusal? {
   short = match @known_shortage(crew, :trained) {
     some(competing) => @post_to_blame(competing)
     none => @fill_all(crew, :trained, edit attempt) else {
-      if not crew.is_empty() { @releasable = BitSet() }
+      if not crew.is_empty() {
+        @releasable = BitSet()
+        @near_a_job.add_all(@within_reach[precinct])
+      }
+
       return none
     }
   }
@@ -190,15 +204,18 @@ fn Roster.post_for(edit self, job: Job) -> Size {
   @posts.size - 1
 }
 
-// Adds one worker to a post, by the shortest chain of moves, and returns whether there was one. At
-// each link, it prefers someone who's trained.
+// Adds one worker to a post by a chain of moves, and returns whether there was one. At each link,
+// it prefers someone who's trained.
+//
+// A real hiring takes the shortest chain. A "what if?" hires nobody, so every precinct may go on to
+// look for the same few free workers. So past its first link it heads for the nearest of them,
+// rather than spreading out over the whole county.
 fn Roster.fill(edit self, post: Size, pool: Pool, edit attempt: Attempt) -> Bool {
   pools = Pool.all[..=Int(pool)]
   var vacancies: List<Vacancy> = [Vacancy { post, link: none }]
-  var reached = BitSet.of([post]), seen = copy @tied_up.of(pool), next = 0
-  while next < vacancies.size {
-    current = next
-    next += 1
+  var reached = BitSet.of([post]), seen = copy @tied_up.of(pool)
+  var leads = Heap.of([Lead { vacancy: 0 }], is_better), goal: Size? = none
+  while leads.pop(is_better) is some(Lead { vacancy: current, trainees, .. }) {
     vacant = @posts[vacancies[current].post]
     if seen.has_all(vacant.candidates.of(pool)) { continue }
     for source in pools {
@@ -208,14 +225,24 @@ fn Roster.fill(edit self, post: Size, pool: Pool, edit attempt: Attempt) -> Bool
         return true
       }
 
+      if pool is :trainable and current > 0 and goal is none {
+        goal = @nearest_free(@near_a_job, @posts[post].place)
+      }
+
       var unseen = copy vacant.candidates.of(source)
       unseen.remove_all(seen)
       seen.add_all(unseen)
       for holder in unseen.iter() {
         held = @post_of[holder] else panic("none of these candidates is free")
-        if reached.add(held) {
-          vacancies.push(Vacancy { post: held, link: Link { holder, earlier: current } })
+        if not reached.add(held) { continue }
+        var lead = Lead { vacancy: vacancies.size }
+        if goal is some(worker) {
+          lead.trainees = if source is :trained { trainees } else { trainees + 1 }
+          lead.squared_distance = @squared_trip(worker, @posts[held].place)
         }
+
+        leads.push(lead, is_better)
+        vacancies.push(Vacancy { post: held, link: Link { holder, earlier: current } })
       }
     }
   }
@@ -228,7 +255,11 @@ fn Roster.nearest_free(self, candidates: BitSet, place: Place) -> Size? {
   if not candidates.has_any(@free) { return none }
   var available = copy candidates
   available.retain_all(@free)
-  available.list().min_by(worker => squared_distance(@election.workers[worker].home, place))
+  available.list().min_by(worker => @squared_trip(worker, place))
+}
+
+fn Roster.squared_trip(self, worker: Size, place: Place) -> Int {
+  squared_distance(@election.workers[worker].home, place)
 }
 
 // Gives the last vacancy to a free worker, and each earlier one to the worker whom that releases.

@@ -61,6 +61,24 @@ test "training a clerk would release the only interpreter from a desk" {
     == [Trainee { worker: 1, role: :clerk }]
 }
 
+fn along_the_road(km: Int) -> Place { Place { x: 1000 * km, y: 0 } }
+
+fn walker(id: Str, skills: [Skill], km: Int) -> Worker {
+  Worker { ..worker(id, skills), home: along_the_road(km), max_travel_m: 1000 }
+}
+
+test "a trainee at the far end of a long chain is found, though a nearer one is no use" {
+  // Each clerk lives between two precincts. No clerk can cross the gap to the one behind the first.
+  precincts =
+    [0, 2, 4, 6, 8, -4].map(km => Precinct { ..precinct("p{km}", 10), place: along_the_road(km) })
+
+  clerks = [1, 3, 5, 7, -5].map(km => walker("c{km}", [:clerk], km))
+  election = election_of(precincts, [walker("ann", [], -5), walker("bo", [], 9)] + clerks)
+  var roster = Roster(election)
+  for at in 1..precincts.size { expect roster.hire(at, [:clerk]) is none }
+  expect roster.hire(0, [:clerk])?.trainees == [Trainee { worker: 1, role: :clerk }]
+}
+
 fn one_supervisor() -> Election {
   election_of([precinct("Elm", 10)], [worker("ann", [:clerk, :supervisor]), worker("bo", [:clerk])])
 }
