@@ -4,7 +4,22 @@
 - Should a training line promise only what a new plan would deliver? Today it says what the trainees
   could do at that precinct. If the office trains them and plans again, they go to the most urgent
   request that they can fill, which is often at another precinct. Only a first line that's for a
-  minimum is sure to come true. Promising more would take a whole new plan for each line.
+  minimum is sure to come true. Promising more would take a whole new plan for each line. Someone
+  who speaks two languages may also be put to the other one, at the same precinct.
+- Should as many precincts open as possible? Today the one with the most voters goes first (rule 10).
+  Where travel limits overlap, one with 1,000 voters can take the clerks of two with 990 each, and both
+  stay closed. Opening the most would take a search over sets of precincts.
+- Should a language that no voter is expected to need come before a required desk? Today it does. A
+  clerk who speaks it can be made an idle interpreter while 1,000 voters share one desk, and wait up to
+  seven hours. Such an interpreter could come after the other minimums instead.
+- Should the planner undo an extra that turns out badly? Today it never does, so more training can make
+  a plan worse. In examples/riverton.json, training hana as a supervisor puts three people at a fifth
+  desk Downtown, whose worst wait goes from 27 to 41 minutes for lack of an interpreter.
+- Should a training line name the fewest people? Today it names the first chain that's found, which can
+  train a speaker and a new supervisor where training another speaker would do. Finding the fewest
+  would take a search of the whole county for each line.
+- Is a library that only this project can import enough? `stet add` refuses it, since the folder is a
+  program. Making it a package would move the modules and the command.
 
 ## Rules that must always hold
 1. Nobody is given two jobs, and no desk or booth is promised to two precincts. So a supervisor who

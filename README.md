@@ -45,7 +45,8 @@ pub fn closed_precincts(election: Election) -> List<Text> {
 }
 ```
 
-`waits.estimate` gives the waits for any setup that you want to try by hand.
+`waits.estimate` gives the waits for a setup that you want to try by hand. It needs a desk, a booth
+and a count of interpreters for each of the precinct's languages, and panics otherwise.
 
 ## The input
 
@@ -98,7 +99,8 @@ no voters has none. The report's "Worst" is the longest of them.
 
 Workers are moved between jobs whenever that lets another job be filled. Desks and booths are never
 taken back, so the plan isn't always the best possible: a full room may hold a desk where two booths
-would have done a little better.
+would have done a little better, and one more supervisor can draw people to a desk who'd have been
+more use as interpreters.
 
 A wait is the expected time in line of a voter who arrives at the worst moment, through check-in and
 then for a booth and any interpreter. src/waits.stet describes the model.
@@ -116,7 +118,8 @@ they go to the most urgent request that they can fill, which may be somewhere el
 - The tests of whether a worker is trained for a job, and can travel to it, follow the rules above.
   Matching workers to jobs is only tested, and its result is checked on every call.
 - The crew that's asked for with a new desk has its clerks, and a supervisor whenever one is due. The
-  ledger only opens a station if the latest hiring at that precinct succeeded.
+  ledger only opens a station if the latest hiring at that precinct succeeded. That it hired that
+  whole crew is checked on every call.
 - No stage begins until the one before it has ended.
 - Before the extras, a precinct asks only to open or for a station that it's short of. Its urgency is
   its voters, the voters who need that interpreter, or its estimated worst wait, by the stage.
@@ -127,7 +130,8 @@ they go to the most urgent request that they can fill, which may be somewhere el
 
 **Checked on every call.** If one of these were broken, the program would stop with no plan. The
 audit shares no function with the planner. For the first four, it's proved that a plan can't pass it
-without keeping them (src/promises.stet). That the planner always passes is only tested.
+without keeping them (src/promises.stet). That the planner always passes is only tested. The audit
+doesn't judge waits, training or fairness, so a plan that closed every precinct and said so would pass.
 - Every worker is listed exactly once, in a job that they're qualified for and can reach, or as spare.
 - Every precinct is listed once. The desks and booths add up to the supply and fit their rooms.
 - Each precinct has exactly the clerks and supervisors that its desks need.
@@ -145,8 +149,10 @@ program's own estimate of waits.
   is true. No single spare station could still shorten any group's wait that's above the target.
 - The order of the input changes nothing. Identical precincts differ only if the second id couldn't
   have what the first has, even in exchange for its own.
-- Each training line would have let a refused request through, with exactly the wait that it promises.
-  That includes lines for several languages. No minimum that training could have met is left out.
+- Each training line would have let a refused request through, with exactly the wait that it promises
+  once the plan's booths are added. That includes lines for several languages. No minimum that training
+  could have met is left out, nor any one desk or interpreter that it could add to the finished plan to
+  cut a worst wait that's above the target. No line takes more training than another for no more gain.
 - The waits, which haven't been compared with a real election. They agree to the second with a plain
   version of the same model, and with the formula for a steady line at one station.
 - How near the waits are to a voter-by-voter simulation. On a hundred varied precincts, each is between
