@@ -1,0 +1,72 @@
+// An idle interpreter is one for a listed language that no voter is expected to need.
+import ../election { Election, LanguageNeed, Precinct, Worker }
+import ../plan { Assignment, Shortfall }
+import ../polling { allocate }
+import ../samples { crew, election_of, precinct, worker }
+
+fn korean(voters: u32) -> LanguageNeed { LanguageNeed { language: "Korean", voters } }
+
+fn site(id: Str, hourly: u16, take languages: List<LanguageNeed>, min_desks: Int = 1) -> Precinct {
+  Precinct {
+    ..precinct(id, hourly, languages),
+    arrivals: List.filled(10, hourly),
+    contests: 12,
+    room_m2: 200,
+    min_desks,
+  }
+}
+
+// Kim can be a clerk or the Korean interpreter.
+fn with_kim(precincts: [Precinct], others: [Worker]) -> Election {
+  kim = worker("kim", [:clerk, :interpreter], ["Korean"])
+  election_of(precincts, others + [kim], desks: 5, booths: 30)
+}
+
+fn lacks_korean(id: Str) -> Shortfall {
+  Shortfall {
+    precinct: id,
+    need: :interpreter("Korean"),
+    missing: 1,
+    obstacle: :staff(:interpreter("Korean")),
+  }
+}
+
+fn lacks_desk(id: Str) -> Shortfall {
+  Shortfall { precinct: id, need: :desks, missing: 1, obstacle: :staff(:clerk) }
+}
+
+fn kim_interprets(given: Assignment) -> Bool { given.interpreters[0].workers == ["kim"] }
+
+test "a language that nobody needs gets its interpreter when there are enough clerks" {
+  plan = allocate(with_kim([site("Elm", 100, [korean(0)], min_desks: 2)], crew(1, 4)))
+  elm = plan.assignments[0]
+  expect elm.desks == 2 and elm.booths == 21 and kim_interprets(elm)
+  expect plan.shortfalls.is_empty()
+}
+
+test "an interpreter for even one voter comes before a second required desk" {
+  plan = allocate(with_kim([site("Elm", 100, [korean(1)], min_desks: 2)], crew(1, 3)))
+  expect plan.assignments[0].desks == 1 and kim_interprets(plan.assignments[0])
+  expect plan.shortfalls == [lacks_desk("Elm")]
+}
+
+test "an idle interpreter comes before an extra desk" {
+  plan = allocate(with_kim([site("Elm", 100, [korean(0)])], crew(1, 3)))
+  expect plan.assignments[0].desks == 1 and kim_interprets(plan.assignments[0])
+  expect plan.spare_workers == ["c2"] and plan.shortfalls.is_empty()
+}
+
+test "a clerk who couldn't staff the required desk alone is an idle interpreter" {
+  plan = allocate(with_kim([site("Elm", 100, [korean(0)], min_desks: 2)], crew(1, 2)))
+  expect kim_interprets(plan.assignments[0])
+  expect plan.shortfalls == [lacks_desk("Elm")]
+}
+
+test "the only idle interpreter goes to the first id, though the other precinct is busier" {
+  precincts = [site("Elm", 50, [korean(0)]), site("Ash", 20, [korean(0)])]
+  plan = allocate(
+    with_kim(if each(true, false) { precincts.reversed() } else { copy precincts }, crew(2, 4))
+  )
+  expect plan.assignments[0].precinct == "Ash" and kim_interprets(plan.assignments[0])
+  expect plan.shortfalls == [lacks_korean("Elm")]
+}
