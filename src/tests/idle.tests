@@ -70,3 +70,24 @@ test "the only idle interpreter goes to the first id, though the other precinct 
   expect plan.assignments[0].precinct == "Ash" and kim_interprets(plan.assignments[0])
   expect plan.shortfalls == [lacks_korean("Elm")]
 }
+
+fn worst_minutes(given: Assignment) -> Text {
+  seconds = given.waits?.worst else panic("the precinct is open")
+  (F64(seconds) / 60.0).to_fixed(1)
+}
+
+test "an idle interpreter doesn't take the clerk of a required desk" {
+  plan = allocate(with_kim([site("Elm", 100, [korean(0)], min_desks: 2)], crew(1, 3)))
+  elm = plan.assignments[0]
+  expect worst_minutes(elm) == "2.6"
+  expect elm.desks == 2 and elm.booths == 21 and elm.clerks.has("kim")
+  expect plan.shortfalls == [lacks_korean("Elm")]
+}
+
+test "an idle interpreter doesn't take the clerk of another precinct's required desk" {
+  precincts = [site("Ash", 20, [korean(0)]), site("Elm", 100, [], min_desks: 2)]
+  plan = allocate(with_kim(precincts, crew(2, 5)))
+  expect plan.assignments.map(given => (given.desks, given.booths)) == [(1, 9), (2, 21)]
+  expect plan.assignments.map(worst_minutes) == ["0.6", "2.6"]
+  expect plan.shortfalls == [lacks_korean("Ash")]
+}
