@@ -46,6 +46,10 @@ spec fn is_below_minimum(precinct: Precinct, setup: Setup, line: Line) -> Bool {
   }
 }
 
+spec fn serves_nobody(precinct: Precinct, line: Line) -> Bool {
+  line is :language(language) and precinct.languages[language].voters == 0
+}
+
 // Whether these stations would shorten the wait of some group that's above the target.
 spec fn shortens_a_wait(precinct: Precinct, setup: Setup, rules: Rules, added: [Line]) -> Bool {
   any group in groups.at(precinct, setup) {
@@ -80,6 +84,11 @@ pub fn for_stage(
     every request in result {
       request.lines is [line] and is_below_minimum(precinct, setup, line)
     }
+  }
+
+  // An interpreter whom no voter needs never competes with the other minimums.
+  claim if stage is :opening | :first_interpreters | :other_minimums {
+    every request in result { not request.lines.any(line => serves_nobody(precinct, line)) }
   }
 
   // It asks for each of those that may still be had.

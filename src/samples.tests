@@ -177,6 +177,19 @@ pub fn varied_town(seed: Int) -> Election {
   }
 }
 
+// The same, where the office lists every language at every precinct, whether it's needed or not.
+pub fn blanket_town(seed: Int) -> Election {
+  var town = varied_town(seed)
+  for edit site in town.precincts {
+    site.languages = varied_languages.map(language => {
+      voters = site.languages.first_where(need => need.language == language)?.voters else 0
+      LanguageNeed { language, voters }
+    })
+  }
+
+  town
+}
+
 // A town where each language has about one interpreter for each precinct, a long line for them, and
 // speakers who could be trained.
 pub fn multilingual_town(seed: Int) -> Election {

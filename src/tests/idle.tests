@@ -2,7 +2,8 @@
 import ../election { Election, LanguageNeed, Precinct, Worker }
 import ../plan { Assignment, Shortfall }
 import ../polling { allocate }
-import ../samples { crew, election_of, precinct, worker }
+import ../samples { blanket_town, crew, election_of, precinct, random_election, worker }
+import ./model { is_possible, setup_of }
 
 fn korean(voters: u32) -> LanguageNeed { LanguageNeed { language: "Korean", voters } }
 
@@ -90,4 +91,39 @@ test "an idle interpreter doesn't take the clerk of another precinct's required 
   expect plan.assignments.map(given => (given.desks, given.booths)) == [(1, 9), (2, 21)]
   expect plan.assignments.map(worst_minutes) == ["0.6", "2.6"]
   expect plan.shortfalls == [lacks_korean("Ash")]
+}
+
+fn is_for_nobody(short: Shortfall, election: Election) -> Bool {
+  :interpreter(language) = short.need else return false
+  election.precincts.any(
+    listed => listed.id == short.precinct
+      and listed.languages.has(LanguageNeed { language, voters: 0 })
+  )
+}
+
+test "listing a language that nobody needs costs no other minimum, anywhere" (seed: u32) {
+  election = each(random_election(seed), blanket_town(seed))
+  var unlisted = copy election
+  for edit listed in unlisted.precincts { listed.languages.retain(need => need.voters > 0) }
+  expect allocate(election).shortfalls.filter(short => not is_for_nobody(short, election))
+    == allocate(unlisted).shortfalls
+}
+
+// This looks only at the finished plan, and not at the order of the stages.
+test "no missing desk could be staffed by releasing every idle interpreter" (seed: u32) {
+  election = each(random_election(seed), blanket_town(seed))
+  var setups = allocate(election).assignments.map(setup_of)
+  for at, listed in election.precincts {
+    for language, need in listed.languages {
+      if need.voters == 0 { setups[at].interpreters[language] = 0 }
+    }
+  }
+
+  for at, listed in election.precincts {
+    if setups[at].desks >= listed.min_desks { continue }
+    var larger = copy setups
+    larger[at].desks += 1
+    larger[at].booths = max(larger[at].booths, 1)
+    expect not is_possible(election, larger)
+  }
 }
