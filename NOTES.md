@@ -9,9 +9,6 @@
 - Should as many precincts open as possible? Today the one with the most voters goes first (rule 10).
   Where travel limits overlap, one with 1,000 voters can take the clerks of two with 990 each, and both
   stay closed. Opening the most would take a search over sets of precincts.
-- Should a language that no voter is expected to need come before a required desk? Today it does. A
-  clerk who speaks it can be made an idle interpreter while 1,000 voters share one desk, and wait up to
-  seven hours. Such an interpreter could come after the other minimums instead.
 - Should the planner undo an extra that turns out badly? Today it never does, so more training can make
   a plan worse. In examples/riverton.json, training hana as a supervisor puts three people at a fifth
   desk Downtown, whose worst wait goes from 27 to 41 minutes for lack of an interpreter.
@@ -40,12 +37,15 @@
 8. Precincts with identical needs are separated only by the published tie-break, never by the order
    of the input. A tie goes to the id that comes first in byte order, so an office that wants a
    lottery can put the drawn number at the front of each id.
-9. A precinct's minimum is one desk, one booth and one interpreter for each language that it lists.
-   It can ask for more desks and booths, as local law may.
-10. When the minimums can't all be met, opening a precinct comes first, then first interpreters, then
-    the other minimums. A voter with no desk or no interpreter has no wait to compare, so those two go
-    first where they serve the most voters. That can open one large precinct with people who could
-    have opened two small ones.
+9. A precinct's minimum is one desk, one booth and one interpreter for each language that it lists,
+   even if no voter is expected to need it. It can ask for more desks and booths, as local law may.
+10. When the minimums can't all be met, opening a precinct comes first, then first interpreters for
+    languages with expected voters, then the other minimums. A voter with no desk or no interpreter has
+    no wait to compare, so those two go first where they serve the most voters. That can open one large
+    precinct with people who could have opened two small ones.
+11. No required desk goes without staff for the sake of an interpreter whom no voter is expected to
+    need. Those interpreters are the last minimums to be met anywhere, and still come before any extra.
+    They go by the precinct's id and then by the language, in byte order.
 
 ## Other rules that a user would notice
 - A precinct that can't open gets nothing at all, and each of its minimums is reported with the reason
@@ -57,7 +57,6 @@
 - Of a precinct's extras that are equally urgent and save as much for each station, the smaller goes
   first. After that it's the languages' groups before everyone else, and an interpreter before a desk
   before a booth.
-- A listed language gets an interpreter even if no voter is expected to need one.
 - A job goes to the nearest free worker, and then to the first id. A later move may send someone
   farther, but never beyond their limit.
 - Training is suggested where a request was refused though the room, the equipment and the people

@@ -83,9 +83,11 @@ The defaults are placeholders. Replace them with your office's own measurements.
 Each stage is finished everywhere before the next begins.
 
 1. **Opening.** Each precinct gets one staffed desk and one booth, or nothing. The most voters go first.
-2. **First interpreters.** One for each listed language, first where the most voters need it.
+2. **First interpreters.** One for each language with expected voters, first where the most need it.
 3. **Other minimums,** one desk or booth at a time, to the worst wait.
-4. **Extras.** The group with the worst wait, at any precinct, gets the desk, booth, interpreter or
+4. **Idle interpreters.** One for each listed language that no voter is expected to need. They go by
+   the precinct's id, however busy it is, and then by the language, both in byte order.
+5. **Extras.** The group with the worst wait, at any precinct, gets the desk, booth, interpreter or
    combination that takes the most off that wait for each one added. If that would save less than a
    fiftieth of its wait, the group ranks as if its wait were fifty times the saving. An extra that
    shortens no group's wait stays spare.

@@ -44,7 +44,8 @@ pub fn run(election: Election) -> Plan {
       :opening => Planner.serve never called
       :first_interpreters => Planner.serve(stage: :opening) returned _
       :other_minimums => Planner.serve(stage: :first_interpreters) returned _
-      :extras => Planner.serve(stage: :other_minimums) returned _
+      :idle_interpreters => Planner.serve(stage: :other_minimums) returned _
+      :extras => Planner.serve(stage: :idle_interpreters) returned _
     }
   }
 
@@ -60,6 +61,7 @@ pub fn run(election: Election) -> Plan {
   planner.serve(:opening)
   planner.serve(:first_interpreters)
   planner.serve(:other_minimums)
+  planner.serve(:idle_interpreters)
   shortfalls = planner.shortfalls()
   planner.serve(:extras)
   planner.finish(shortfalls)

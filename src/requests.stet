@@ -4,8 +4,9 @@ import ./groups
 import ./setup { Line, Setup }
 import ./waits { Seconds }
 
-// Each stage is finished at every precinct before the next one starts.
-pub type Stage = opening | first_interpreters | other_minimums | extras
+// Each stage is finished at every precinct before the next one starts. An idle interpreter is the
+// first for a listed language that no voter is expected to need.
+pub type Stage = opening | first_interpreters | other_minimums | idle_interpreters | extras
 
 // One more station for each of these lines, all or nothing. Urgencies are only compared within a
 // stage.
@@ -38,6 +39,11 @@ pub fn missing(precinct: Precinct, setup: Setup, line: Line) -> Size {
   max(minimum - setup.stations(line), 0)
 }
 
+fn is_idle(precinct: Precinct, line: Line) -> Bool {
+  :language(language) = line else return false
+  precinct.languages[language].voters == 0
+}
+
 spec fn is_below_minimum(precinct: Precinct, setup: Setup, line: Line) -> Bool {
   match line {
     :check_in => setup.desks < precinct.min_desks
@@ -48,6 +54,16 @@ spec fn is_below_minimum(precinct: Precinct, setup: Setup, line: Line) -> Bool {
 
 spec fn serves_nobody(precinct: Precinct, line: Line) -> Bool {
   line is :language(language) and precinct.languages[language].voters == 0
+}
+
+// Whether this stage is one that meets the line's minimum, at an open precinct.
+spec fn is_due(stage: Stage, precinct: Precinct, line: Line) -> Bool {
+  match stage {
+    :first_interpreters => line is :language(_) and not serves_nobody(precinct, line)
+    :other_minimums => not serves_nobody(precinct, line)
+    :idle_interpreters => serves_nobody(precinct, line)
+    :opening | :extras => false
+  }
 }
 
 // Whether these stations would shorten the wait of some group that's above the target.
@@ -95,7 +111,7 @@ pub fn for_stage(
   claim every line in lines {
     if setup.is_open()
         and is_below_minimum(precinct, setup, line)
-        and (stage is :other_minimums or (stage is :first_interpreters and line is :language(_))) {
+        and is_due(stage, precinct, line) {
       any request in result { request.lines == [line] }
     }
   }
@@ -115,6 +131,13 @@ pub fn for_stage(
     }
   }
 
+  // Idle interpreters are all equally urgent, so only the tie-break separates them.
+  claim if stage is :idle_interpreters {
+    every request in result {
+      request.lines is [line] and serves_nobody(precinct, line) and request.urgency == 0
+    }
+  }
+
   // An extra is never asked for in vain.
   claim if stage is :extras {
     every request in result { shortens_a_wait(precinct, setup, rules, request.lines) }
@@ -125,10 +148,12 @@ pub fn for_stage(
   }
 
   short = lines.filter(line => missing(precinct, setup, line) > 0)
+  needed = short.filter(line => not is_idle(precinct, line))
   match stage {
     :opening => []
-    :first_interpreters => for_first_interpreters(precinct, short)
-    :other_minimums => for_other_minimums(precinct, setup, rules, short)
+    :first_interpreters => for_first_interpreters(precinct, needed)
+    :other_minimums => for_other_minimums(precinct, setup, rules, needed)
+    :idle_interpreters => for_idle_interpreters(precinct, short)
     :extras => for_extras(precinct, setup, rules, lines)
   }
 }
@@ -155,6 +180,10 @@ fn for_other_minimums(
 ) -> List<Request> {
   now = waits.estimate(precinct, setup, rules)
   short.sorted_by(line => -now.at(line)).map(line => Request { lines: [line], urgency: now.worst })
+}
+
+fn for_idle_interpreters(precinct: Precinct, short: [Line]) -> List<Request> {
+  short.filter(line => is_idle(precinct, line)).map(line => Request { lines: [line], urgency: 0 })
 }
 
 // Asks only for what would shorten some group's wait, starting with the most urgent, and then with

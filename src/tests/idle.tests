@@ -3,7 +3,7 @@ import ../election { Election, LanguageNeed, Precinct, Worker }
 import ../plan { Assignment, Shortfall }
 import ../polling { allocate }
 import ../samples { blanket_town, crew, election_of, precinct, random_election, worker }
-import ./model { is_possible, setup_of }
+import ./model { is_for_nobody, is_possible, setup_of }
 
 fn korean(voters: u32) -> LanguageNeed { LanguageNeed { language: "Korean", voters } }
 
@@ -91,14 +91,6 @@ test "an idle interpreter doesn't take the clerk of another precinct's required 
   expect plan.assignments.map(given => (given.desks, given.booths)) == [(1, 9), (2, 21)]
   expect plan.assignments.map(worst_minutes) == ["0.6", "2.6"]
   expect plan.shortfalls == [lacks_korean("Ash")]
-}
-
-fn is_for_nobody(short: Shortfall, election: Election) -> Bool {
-  :interpreter(language) = short.need else return false
-  election.precincts.any(
-    listed => listed.id == short.precinct
-      and listed.languages.has(LanguageNeed { language, voters: 0 })
-  )
 }
 
 test "listing a language that nobody needs costs no other minimum, anywhere" (seed: u32) {

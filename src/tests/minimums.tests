@@ -8,7 +8,7 @@ import ../samples {
   worker,
 }
 import ../setup { Line }
-import ./model { Refusal, setup_of }
+import ./model { Refusal, is_for_nobody, setup_of }
 
 test "an election with no precincts leaves everything spare" {
   plan = allocate(election_of([], crew(1, 1), 3, 4))
@@ -167,12 +167,18 @@ test "asking for interpreters or higher minimums never closes a precinct" (seed:
     == allocate(modest).assignments.map(given => given.waits is none)
 }
 
-test "asking for higher minimums never costs a language its first interpreter" (seed: u32) {
+fn unserved_languages(election: Election) -> List<Shortfall> {
+  allocate(election).shortfalls
+    .filter(short => short.need is :interpreter(_) and not is_for_nobody(short, election))
+}
+
+test "asking for higher minimums never costs a language with voters its first interpreter" (
+  seed: u32,
+) {
   election = varied_town(seed)
   var modest = copy election
   for edit site in modest.precincts { site = Precinct { ..site, min_desks: 1, min_booths: 1 } }
-  expect allocate(election).shortfalls.filter(short => short.need is :interpreter(_))
-    == allocate(modest).shortfalls.filter(short => short.need is :interpreter(_))
+  expect unserved_languages(election) == unserved_languages(modest)
 }
 
 // Whether this is something that there wasn't enough of, when the request was refused.

@@ -1,8 +1,8 @@
 // A slow model of the whole plan, written from README.md and NOTES.md. It starts from nothing, and
 // shares only the estimate of waits with the planner. Precincts have to be in the order of their
 // ids.
-import ../election { Election, Precinct, Rules }
-import ../plan { Assignment }
+import ../election { Election, LanguageNeed, Precinct, Rules }
+import ../plan { Assignment, Shortfall }
 import ../requests { Stage }
 import ../roster { Job }
 import ../samples { can_all_be_filled }
@@ -12,6 +12,14 @@ import ../waits
 pub fn setup_of(given: Assignment) -> Setup {
   interpreters: List<Size> = given.interpreters.map(team => team.workers.size)
   Setup { desks: given.desks, booths: given.booths, interpreters }
+}
+
+// Whether what's missing is an interpreter whom no voter is expected to need.
+pub fn is_for_nobody(short: Shortfall, election: Election) -> Bool {
+  :interpreter(language) = short.need else return false
+  election.precincts.any(
+    site => site.id == short.precinct and site.languages.has(LanguageNeed { language, voters: 0 })
+  )
 }
 
 pub fn jobs_for(election: Election, setups: [Setup]) -> List<Job> {
@@ -90,7 +98,7 @@ fn to_open(site: Precinct, precinct: Size) -> List<Offer> {
 fn first_interpreters(site: Precinct, precinct: Size, setup: Setup) -> List<Offer> {
   var found = List<Offer>()
   for at, need in site.languages {
-    if setup.interpreters[at] > 0 { continue }
+    if setup.interpreters[at] > 0 or need.voters == 0 { continue }
     found.push(Offer { lines: [:language(at)], urgency: need.voters, precinct, rank: (at, 0, 0) })
   }
 
@@ -111,6 +119,17 @@ fn other_minimums(site: Precinct, precinct: Size, setup: Setup, rules: Rules) ->
 
   if setup.booths < site.min_booths {
     found.push(Offer { lines: [:voting], urgency: now.worst, precinct, rank: (-now.voting, 1, 0) })
+  }
+
+  found
+}
+
+// These go by the precinct's id and then by the language, however busy the precinct is.
+fn idle_interpreters(site: Precinct, precinct: Size, setup: Setup) -> List<Offer> {
+  var found = List<Offer>()
+  for at, need in site.languages {
+    if setup.interpreters[at] > 0 or need.voters > 0 { continue }
+    found.push(Offer { lines: [:language(at)], urgency: 0, precinct, rank: (at, 0, 0) })
   }
 
   found
@@ -143,6 +162,7 @@ fn offers(election: Election, stage: Stage, precinct: Size, setup: Setup) -> Lis
     :opening => []
     :first_interpreters => first_interpreters(site, precinct, setup)
     :other_minimums => other_minimums(site, precinct, setup, election.rules)
+    :idle_interpreters => idle_interpreters(site, precinct, setup)
     :extras => extras(site, precinct, setup, election.rules)
   }
 }
@@ -156,7 +176,7 @@ pub data Outcome { setups: List<Setup>, refusals: List<Refusal> }
 pub fn run(election: Election) -> Outcome {
   var setups = election.precincts.map(site => Setup.empty(site.languages.size))
   var refusals = List<Refusal>()
-  for stage in [Stage.opening, :first_interpreters, :other_minimums, :extras] {
+  for stage in [Stage.opening, :first_interpreters, :other_minimums, :idle_interpreters, :extras] {
     var open = List.filled_by(setups.size, at => offers(election, stage, at, setups[at])).join([])
     while open.find_min_by(offer => (-offer.urgency, offer.precinct, offer.rank)) is some(best) {
       Offer { lines, precinct, .. } = open.remove(best)
