@@ -1,6 +1,6 @@
 // An idle interpreter is one for a listed language that no voter is expected to need.
 import ../election { Election, LanguageNeed, Precinct, Worker }
-import ../plan { Assignment, Shortfall }
+import ../plan { Assignment, Course, Shortfall, Training }
 import ../polling { allocate }
 import ../samples { blanket_town, crew, election_of, precinct, random_election, worker }
 import ./model { is_for_nobody, is_possible, setup_of }
@@ -91,6 +91,31 @@ test "an idle interpreter doesn't take the clerk of another precinct's required 
   expect plan.assignments.map(given => (given.desks, given.booths)) == [(1, 9), (2, 21)]
   expect plan.assignments.map(worst_minutes) == ["0.6", "2.6"]
   expect plan.shortfalls == [lacks_korean("Ash")]
+}
+
+test "the first id's idle languages all come before the next id's, in byte order" {
+  languages = ["arabic", "Spanish"].map(language => LanguageNeed { language, voters: 0 })
+  precincts = [precinct("9", 50, languages), precinct("10", 20, languages)]
+  count = each(0..=4)
+  speakers = List.filled_by(count, at => worker("i{at}", [:interpreter], ["arabic", "Spanish"]))
+  plan = allocate(election_of(precincts, crew(2, 4) + speakers))
+  staffed = plan.assignments.flat_map(given => {
+    given.interpreters
+      .filter(team => team.workers.size == 1)
+      .map(team => "{given.precinct} {team.language}")
+  })
+
+  in_turn: List<Text> = ["10 Spanish", "10 arabic", "9 Spanish", "9 arabic"]
+  expect staffed == in_turn[..count]
+}
+
+test "training a clerk is suggested where it would release the idle interpreter from a desk" {
+  elm = site("Elm", 100, [korean(0)], min_desks: 2)
+  plan = allocate(with_kim([elm], crew(1, 3) + [worker("ann", [])]))
+  courses: List<Course> = [Course { worker: "ann", role: :clerk }]
+  expect plan.shortfalls == [lacks_korean("Elm")]
+  expect plan.training == [Training { precinct: "Elm", courses, gain: :meets_minimum }]
+  expect allocate(with_kim([elm], crew(1, 3) + [worker("ann", [:clerk])])).shortfalls.is_empty()
 }
 
 test "listing a language that nobody needs costs no other minimum, anywhere" (seed: u32) {

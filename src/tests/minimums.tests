@@ -4,8 +4,8 @@ import ../polling { allocate }
 import ../roles { Role }
 import ../roster { Job }
 import ../samples {
-  can_all_be_filled, crew, election_of, precinct, random_election, spanish, unfilled, varied_town,
-  worker,
+  blanket_town, can_all_be_filled, crew, election_of, precinct, random_election, spanish, unfilled,
+  varied_town, worker,
 }
 import ../setup { Line }
 import ./model { Refusal, is_for_nobody, setup_of }
@@ -147,12 +147,12 @@ fn without_extras(election: Election) -> Election {
 }
 
 test "the minimums are met in the published order" (seed: u32) {
-  election = without_extras(each(random_election(seed), varied_town(seed)))
+  election = without_extras(each(random_election(seed), varied_town(seed), blanket_town(seed)))
   expect allocate(election).assignments.map(setup_of) == model.run(election).setups
 }
 
 test "no extra costs anyone a minimum" (seed: u32) {
-  election = varied_town(seed)
+  election = each(varied_town(seed), blanket_town(seed))
   expect allocate(election).shortfalls == allocate(without_extras(election)).shortfalls
 }
 
@@ -220,7 +220,7 @@ fn expect_true_reasons(town: Election) {
 }
 
 test "the reason for each shortfall is true" (seed: u32) {
-  expect_true_reasons(each(random_election(seed), varied_town(seed)))
+  expect_true_reasons(each(random_election(seed), varied_town(seed), blanket_town(seed)))
 }
 
 test "a desk that lacks a supervisor isn't put down to an earlier shortage of clerks" {

@@ -2,8 +2,14 @@ import random
 import ../election { Election, Precinct }
 import ../plan { Assignment }
 import ../polling { allocate }
-import ../samples { crew, election_of, precinct, random_election, spanish, varied_town }
+import ../samples {
+  blanket_town, crew, election_of, precinct, random_election, spanish, varied_town,
+}
 import ./model { is_possible, setup_of }
+
+fn any_town(seed: Int) -> Election {
+  each(random_election(seed), varied_town(seed), blanket_town(seed))
+}
 
 fn shuffled(election: Election, seed: Int) -> Election {
   var mixed = copy election, rng = random.new(seed)
@@ -19,7 +25,7 @@ fn shuffled(election: Election, seed: Int) -> Election {
 }
 
 test "the order of the input changes nothing" (seed: u32) {
-  election = each(random_election(seed), varied_town(seed))
+  election = any_town(seed)
   expect allocate(shuffled(election, seed)) == allocate(election)
 }
 
@@ -85,7 +91,7 @@ fn with_twins(town: Election, seed: Int) -> Twins {
 }
 
 test "a town with twins gets exactly what the published rules give" (seed: u32) {
-  election = with_twins(each(random_election(seed), varied_town(seed)), seed).election
+  election = with_twins(any_town(seed), seed).election
   given = allocate(shuffled(election, seed)).assignments
   expect given.map(site => site.precinct) == election.precincts.map(site => site.id)
   expect given.map(setup_of) == model.run(election).setups
@@ -94,8 +100,7 @@ test "a town with twins gets exactly what the published rules give" (seed: u32) 
 test "twins differ only if the second couldn't have what the first has, even in exchange" (
   seed: u32,
 ) {
-  Twins { election, first, second } =
-    with_twins(each(random_election(seed), varied_town(seed)), seed)
+  Twins { election, first, second } = with_twins(any_town(seed), seed)
   given = allocate(shuffled(election, seed)).assignments
   var setups = given.map(setup_of)
   if setups[first] == setups[second] {
@@ -107,8 +112,7 @@ test "twins differ only if the second couldn't have what the first has, even in 
 }
 
 test "the first twin is never the only one that's closed, or without an interpreter" (seed: u32) {
-  Twins { election, first, second } =
-    with_twins(each(random_election(seed), varied_town(seed)), seed)
+  Twins { election, first, second } = with_twins(any_town(seed), seed)
   given = allocate(shuffled(election, seed)).assignments
   for line, count in stations(given[first]) {
     if count == 0 { expect stations(given[second])[line] == 0 }

@@ -3,8 +3,8 @@ import ../plan { Course, Gain, Plan, Training }
 import ../polling { allocate }
 import ../roles { Role }
 import ../samples {
-  busy_town, crew, election_of, multilingual_town, precinct, random_election, spanish, varied_town,
-  worker,
+  blanket_town, busy_town, crew, election_of, multilingual_town, precinct, random_election, spanish,
+  varied_town, worker,
 }
 import ../setup { Line, Setup }
 import ../waits
@@ -137,7 +137,13 @@ test "a more urgent minimum isn't overlooked when it takes training elsewhere" {
 }
 
 fn any_town(seed: Int) -> Election {
-  each(random_election(seed), varied_town(seed), multilingual_town(seed), busy_town(seed))
+  each(
+    random_election(seed),
+    varied_town(seed),
+    blanket_town(seed),
+    multilingual_town(seed),
+    busy_town(seed),
+  )
 }
 
 fn all_trained(election: Election) -> Election {
