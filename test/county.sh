@@ -33,3 +33,11 @@ county 20002 8000 | sed -e 's/"skills":\[[^]]*\]/"skills":["clerk","supervisor"]
 timeout 50 "$PROGRAM" --json untrained.json > plan.json
 grep -q '"spare_workers":\["w20000","w20001"\]' plan.json
 test "$(grep -o '"courses"' plan.json | wc -l)" -gt 4000
+
+# Every precinct needs two desks, and lists a language that nobody needs. There are just enough
+# workers for half of the second desks, so none of them is left to be an idle interpreter.
+county 20000 8000 | sed -e 's/"skills":\[[^]]*\]/"skills":["clerk","supervisor","interpreter"]/' \
+  -e 's/"languages":\[[^]]*\]/"min_desks":2,"languages":[{"language":"Korean","voters":0}]/' > idle.json
+timeout 50 "$PROGRAM" --json idle.json > plan.json
+test "$(grep -o '"need":"desks"' plan.json | wc -l)" -eq 2500
+test "$(grep -o '"need":' plan.json | wc -l)" -eq 7500
