@@ -1,22 +1,7 @@
 # Notes
 
 ## Open questions
-- Should a training line promise only what a new plan would deliver? Today it says what the trainees
-  could do at that precinct. If the office trains them and plans again, they go to the most urgent
-  request that they can fill, which is often at another precinct. Only a first line that's for a
-  minimum is sure to come true. Promising more would take a whole new plan for each line. Someone
-  who speaks two languages may also be put to the other one, at the same precinct.
-- Should as many precincts open as possible? Today the one with the most voters goes first (rule 10).
-  Where travel limits overlap, one with 1,000 voters can take the clerks of two with 990 each, and both
-  stay closed. Opening the most would take a search over sets of precincts.
-- Should the planner undo an extra that turns out badly? Today it never does, so more training can make
-  a plan worse. In examples/riverton.json, training hana as a supervisor puts three people at a fifth
-  desk Downtown, whose worst wait goes from 27 to 41 minutes for lack of an interpreter.
-- Should a training line name the fewest people? Today it names the first chain that's found, which can
-  train a speaker and a new supervisor where training another speaker would do. Finding the fewest
-  would take a search of the whole county for each line.
-- Is a library that only this project can import enough? `stet add` refuses it, since the folder is a
-  program. Making it a package would move the modules and the command.
+None.
 
 ## Rules that must always hold
 1. Nobody is given two jobs, and no desk or booth is promised to two precincts. So a supervisor who
@@ -41,8 +26,9 @@
    even if no voter is expected to need it. It can ask for more desks and booths, as local law may.
 10. When the minimums can't all be met, opening a precinct comes first, then first interpreters for
     languages with expected voters, then the other minimums. A voter with no desk or no interpreter has
-    no wait to compare, so those two go first where they serve the most voters. That can open one large
-    precinct with people who could have opened two small ones.
+    no wait to compare, so those two go first where they serve the most voters. Precincts open in that
+    order even where another choice would open more: one with 1,000 voters can take the clerks of two
+    with 990 each.
 11. No required desk goes without staff for the sake of an interpreter whom no voter is expected to
     need. Those interpreters are the last minimums to be met anywhere, and still come before any extra.
     They go by the precinct's id and then by the language, in byte order.
@@ -59,9 +45,14 @@
   before a booth.
 - A job goes to the nearest free worker, and then to the first id. A later move may send someone
   farther, but never beyond their limit.
+- An extra is never undone, so more training can make a plan worse. In examples/riverton.json, training
+  hana as a supervisor puts three people at a fifth desk Downtown, whose worst wait goes from 27 to 41
+  minutes for lack of an interpreter.
+- A training line says what the trainees could do at that precinct, and promises nothing about a new
+  plan. That may put them at another precinct, or to another language that they speak.
 - Training is suggested where a request was refused though the room, the equipment and the people
   were there. Those people may since have been given less urgent jobs, or used for other suggestions.
-  A suggestion doesn't always name the fewest people, and never has anyone learn a language.
+  A suggestion needn't name the fewest people, and never has anyone learn a language.
 - Training for an extra is only suggested if it would cut the precinct's worst wait, which may take
   interpreters for several languages. A line is left out if another for that precinct promises as much,
   with training in the same roles or only some of them.

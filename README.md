@@ -48,6 +48,8 @@ pub fn closed_precincts(election: Election) -> List<Text> {
 `waits.estimate` gives the waits for a setup that you want to try by hand. It needs a desk, a booth
 and a count of interpreters for each of the precinct's languages, and panics otherwise.
 
+The library and its command are one project, so another project can't `stet add` it.
+
 ## The input
 
 An election has `desks`, `booths`, `precincts`, `workers` and, if you like, `rules`. Every number is
