@@ -127,6 +127,8 @@ they go to the most urgent request that they can fill, which may be somewhere el
 - No stage begins until the one before it has ended.
 - Before the extras, a precinct asks only to open or for a station that it's short of. Its urgency is
   its voters, the voters who need that interpreter, or its estimated worst wait, by the stage.
+- No earlier stage asks for an idle interpreter. Their own stage asks for nothing else, and all are
+  equally urgent. The order of a precinct's languages is only tested.
 - An extra is only asked for if, by the estimate, it shortens the wait of a group that's above the
   target. Who's in each group, the estimate and an extra's urgency are only tested.
 - Precincts are sorted by id, and of two turns, the more urgent goes first, or else the earlier
@@ -149,6 +151,8 @@ src/tests/model.tests plans a town from nothing, with a separate matching algori
 program's own estimate of waits.
 - The minimums are met in the published order, and extras go to the worst wait of any group that they
   can shorten. Every precinct gets the same stations as in the model.
+- Listing a language that nobody needs changes no other unmet minimum, at any precinct. No missing desk
+  could be staffed by releasing the idle interpreters.
 - A minimum is only reported if it can't be met without undoing another, and the reason that's given
   is true. No single spare station could still shorten any group's wait that's above the target.
 - The order of the input changes nothing. Identical precincts differ only if the second id couldn't
@@ -165,6 +169,6 @@ program's own estimate of waits.
   both a booth and an interpreter. One sample precinct is within two minutes and a tenth, but about one
   in six isn't.
 - The report's text, on a few fixed towns.
-- A county with 5,000 precincts and 30,000 workers, which takes a few seconds. The slowest found at
-  that size take 15, as when two untrained workers are left to suggest everywhere. slow/leftovers.sh
-  times such counties, and is run by hand.
+- A county with 5,000 precincts and 30,000 workers, which takes a few seconds. It takes about 15 when
+  two untrained workers are left to suggest everywhere. slow/leftovers.sh times such counties, and is
+  run by hand. The slowest found takes 35, where every precinct also lists five languages.
