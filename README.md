@@ -127,8 +127,8 @@ they go to the most urgent request that they can fill, which may be somewhere el
 - No stage begins until the one before it has ended.
 - Before the extras, a precinct asks only to open or for a station that it's short of. Its urgency is
   its voters, the voters who need that interpreter, or its estimated worst wait, by the stage.
-- No earlier stage asks for an idle interpreter. Their own stage asks for nothing else, and all are
-  equally urgent. The order of a precinct's languages is only tested.
+- Idle interpreters are never asked for before their own stage. It asks for nothing else, and they're
+  all equally urgent. The order of a precinct's languages is only tested.
 - An extra is only asked for if, by the estimate, it shortens the wait of a group that's above the
   target. Who's in each group, the estimate and an extra's urgency are only tested.
 - Precincts are sorted by id, and of two turns, the more urgent goes first, or else the earlier

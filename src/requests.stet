@@ -102,12 +102,7 @@ pub fn for_stage(
     }
   }
 
-  // An interpreter whom no voter needs never competes with the other minimums.
-  claim if stage is :opening | :first_interpreters | :other_minimums {
-    every request in result { not request.lines.any(line => serves_nobody(precinct, line)) }
-  }
-
-  // It asks for each of those that may still be had.
+  // It asks for each of those that may still be had, once its stage has come.
   claim every line in lines {
     if setup.is_open()
         and is_below_minimum(precinct, setup, line)
@@ -129,6 +124,11 @@ pub fn for_stage(
     every request in result {
       request.urgency == waits.estimate(precinct, setup, rules).worst
     }
+  }
+
+  // An interpreter whom no voter needs never competes with the other minimums.
+  claim if stage is :opening | :first_interpreters | :other_minimums {
+    every request in result { not request.lines.any(line => serves_nobody(precinct, line)) }
   }
 
   // Idle interpreters are all equally urgent, so only the tie-break separates them.
