@@ -1,7 +1,10 @@
 # Notes
 
 ## Open questions
-None.
+1. Withdrawals "try the last first". Is that the last course in sorted order, or the last one chosen?
+   The program goes by the sorted order, so of two trainees who would do as well, the first id stays.
+2. Is a wait compared with the target before or after it's rounded down to minutes? The program does
+   it before, as it does for extras. So with a target of 300 seconds, a wait of 301 counts as 5, not 0.
 
 ## Rules that must always hold
 1. Nobody is given two jobs, and no desk or booth is promised to two precincts. So a supervisor who
@@ -32,6 +35,13 @@ None.
 11. No required desk goes without staff for the sake of an interpreter whom no voter is expected to
     need. Those interpreters are the last minimums to be met anywhere, and still come before any extra.
     They go by the precinct's id and then by the language, in byte order.
+12. Neither the training seats nor a training line names a course that the worker declined. A line
+    looks for willing people instead. Declining a skill that the worker has changes nothing.
+13. Adding exactly the skills that are listed for the seats, and planning again, gives exactly the plan
+    shown. That's better than the plan with no training, unless the list is empty.
+14. No seat is wasted: leaving out any one listed course gives a worse plan. Nobody is listed twice,
+    and there are no more courses than seats. A course gives one skill, and never a language.
+15. The order of the input never changes who is trained.
 
 ## Other rules that a user would notice
 - A precinct that can't open gets nothing at all, and each of its minimums is reported with the reason
@@ -59,6 +69,15 @@ None.
 - A promised wait is for the desks and interpreters that the precinct had when it was refused, and as
   many of the plan's booths as would still fit. It can be below the target, where a new plan would
   stop. An extra that training could staff is asked for again whenever its precinct gets more staff.
+- Of two plans, the better has fewer voters at closed precincts, and then fewer closed precincts. After
+  that only open precincts count: fewer voters with no interpreter for their language, fewer required
+  desks and booths missing, fewer idle interpreters missing, and last, shorter waits. Those are every
+  group's worst wait in whole minutes, rounded down, or 0 within the target, compared from the longest.
+- Seats are filled in steps. A step adds one course, or those of one training line in the plan so far,
+  and must give a better plan. Then each course that the plan is no worse without is withdrawn, the last
+  first, starting over each time. Of the steps that then fit the seats, the one whose plan was best
+  before withdrawals is taken. A tie goes to fewer courses, and then to the first by worker's id and
+  skill, in byte order. Seats may stay unused.
 - A refusal gives one reason, which was true when the request was made: floor space, then desks, then
   booths, and then a role that more people were needed for. There may have been others too.
 - "Short of" names whatever was refused to any group there, even one that doesn't have the worst wait.
