@@ -68,6 +68,7 @@ whole, and an unknown field is refused.
 | `id`, `home` | Their name, and a place on the same map |
 | `skills` | Any of `clerk`, `supervisor` and `interpreter` |
 | `speaks` | Optional. An interpreter needs both the skill and the language |
+| `declines` | Optional. Skills that they won't be trained in. One that they already have is still used |
 | `max_travel_m` | Optional. The farthest they'll go, in a straight line |
 
 | A rule | Default |

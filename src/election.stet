@@ -48,6 +48,7 @@ pub data Worker is Json {
   max_travel_m: u32? = none,  // A worker who has no limit can go anywhere.
   skills: List<Skill>,
   speaks: List<Name> = [],
+  declines: List<Skill> = [],  // The skills that they won't be trained in.
 }
 
 pub data Election is Json {

@@ -54,6 +54,10 @@ test "bad input is refused with its reason" with scenarios {
       == refusal("two workers have the id bo")
     expect run_command("", input: village.replace("[20, 30]", "[]"))
       == refusal(`"precincts[0].arrivals": must have 1 to 24 hours`)
+    expect run_command(
+      "",
+      input: village.replace(`"id": "cy"`, `"id": "cy", "declines": ["driver"]`),
+    ) == refusal(`"workers[2].declines[0]": must be clerk, supervisor or interpreter`)
 
     // If this were skipped, a worker could be sent beyond their limit.
     expect run_command("", input: village.replace("max_travel_m", "max_travel"))

@@ -17,8 +17,7 @@ pub fn Role.skill(self) -> Skill {
   }
 }
 
-// Training can teach any skill, but it can't teach a language.
-pub fn could_learn(worker: Worker, role: Role) -> Bool {
+fn has_language_for(worker: Worker, role: Role) -> Bool {
   :interpreter(language) = role else return true
   worker.speaks.any(spoken => unicode.name_key(spoken) == unicode.name_key(language))
 }
@@ -26,7 +25,18 @@ pub fn could_learn(worker: Worker, role: Role) -> Bool {
 pub fn is_qualified(worker: Worker, role: Role) -> Bool {
   claim result == promises.is_trained_for(worker, role)
 
-  worker.skills.has(role.skill()) and could_learn(worker, role)
+  worker.skills.has(role.skill()) and has_language_for(worker, role)
+}
+
+// Whether the worker is qualified, or could be after a course. Training can teach any skill that
+// they don't decline, but it can't teach a language.
+pub fn could_learn(worker: Worker, role: Role) -> Bool {
+  // What a worker declines never costs them a job that they can already do.
+  claim if promises.is_trained_for(worker, role) { result }
+  claim if result and worker.declines.has(role.skill()) { promises.is_trained_for(worker, role) }
+
+  skill = role.skill()
+  (worker.skills.has(skill) or not worker.declines.has(skill)) and has_language_for(worker, role)
 }
 
 pub fn squared_distance(a: Place, b: Place) -> Int {

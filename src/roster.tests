@@ -1,7 +1,8 @@
 import random
 import ./election { Precinct, Skill, Worker }
 import ./samples {
-  can_all_be_filled, can_do, election_of, precinct, random_election, unfilled, worker,
+  all_trained, can_all_be_filled, can_do, election_of, precinct, random_election, unfilled,
+  with_declines, worker,
 }
 
 fn Roster.jobs(self) -> List<Job?> { List.filled_by(@post_of.size, worker => @job_of(worker)) }
@@ -105,9 +106,7 @@ test "a supervisor who was free at the last refusal may have been hired since" {
 const some_roles: List<Role> = [:clerk, :clerk, :supervisor, :interpreter("Spanish")]
 
 test "a crew is refused only when no arrangement could fill it" (seed: u32) {
-  election = random_election(seed)
-  var all_trained = copy election
-  for edit person in all_trained.workers { person.skills = copy Skill.all }
+  election = each(random_election(seed), with_declines(random_election(seed), seed))
   var roster = Roster(election), filled = List<Job>(), rng = random.new(seed)
   for _ in 0..25 {
     precinct = rng.below(election.precincts.size)
@@ -125,7 +124,7 @@ test "a crew is refused only when no arrangement could fill it" (seed: u32) {
     }
 
     if refusal is some(Refusal { trainees: [], .. }) {
-      expect not can_all_be_filled(all_trained, wanted)
+      expect not can_all_be_filled(all_trained(election), wanted)
     }
 
     // With enough people for the role that's named, fewer jobs would be unfilled.

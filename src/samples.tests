@@ -41,6 +41,24 @@ pub fn election_of(
   Election { desks, booths, precincts: copy precincts, workers: copy workers }
 }
 
+// The same town, where some of the workers decline some skills, even ones that they have.
+pub fn with_declines(town: Election, seed: Int) -> Election {
+  var reluctant = copy town, rng = random.new(seed + 1)
+  for edit person in reluctant.workers { person.declines = Skill.all.filter(_ => rng.chance(0.3)) }
+  reluctant
+}
+
+// The same town, once everyone has taken every course that they're willing to.
+pub fn all_trained(town: Election) -> Election {
+  var trained = copy town
+  for edit person in trained.workers {
+    person.skills =
+      Skill.all.filter(skill => person.skills.has(skill) or not person.declines.has(skill))
+  }
+
+  trained
+}
+
 pub fn can_all_be_filled(election: Election, jobs: [Job]) -> Bool { unfilled(election, jobs) == 0 }
 
 // The fewest of these jobs that have to stay empty, by a general matching that shares no code with

@@ -1,10 +1,10 @@
 import ../election { Election, LanguageNeed, Place, Precinct, Skill, Worker }
-import ../plan { Course, Gain, Plan, Training }
+import ../plan { Assignment, Course, Gain, Plan, Training }
 import ../polling { allocate }
 import ../roles { Role }
 import ../samples {
-  blanket_town, busy_town, crew, election_of, multilingual_town, precinct, random_election, spanish,
-  varied_town, worker,
+  all_trained, blanket_town, busy_town, crew, election_of, multilingual_town, precinct,
+  random_election, spanish, varied_town, with_declines, worker,
 }
 import ../setup { Line, Setup }
 import ../waits
@@ -16,6 +16,7 @@ fn after(training: Training, election: Election) -> Election {
     edit student = trained.workers.first_where(person => person.id == course.worker)
       else panic("a course names a worker")
     expect not student.skills.has(course.role.skill())
+    expect not student.declines.has(course.role.skill())
     student.skills.push(course.role.skill())
   }
 
@@ -48,6 +49,20 @@ test "only someone who speaks the language is suggested as an interpreter" {
 test "nobody is suggested who couldn't travel there" {
   far = Worker { ..worker("ann", []), home: Place { x: 9000, y: 0 }, max_travel_m: 100 }
   expect allocate(election_of([precinct("Elm", 10)], crew(0, 2) + [far])).training.is_empty()
+}
+
+test "a line passes over someone who declines the course, for someone who's willing" {
+  ann = Worker { ..worker("ann", []), declines: [:supervisor] }
+  elm = precinct("Elm", 10)
+  expect allocate(election_of([elm], crew(0, 2) + [ann, worker("bo", [])])).training[0].courses
+    == [Course { worker: "bo", role: :supervisor }]
+
+  // She's still willing to take over from a clerk who becomes the supervisor.
+  courses = allocate(election_of([elm], crew(0, 2) + [ann])).training[0].courses
+  expect courses.sorted_by(course => course.worker[..])
+    == [Course { worker: "ann", role: :clerk }, Course { worker: "c0", role: :supervisor }]
+  unwilling = Worker { ..ann, declines: [:clerk, :supervisor] }
+  expect allocate(election_of([elm], crew(0, 2) + [unwilling])).training.is_empty()
 }
 
 test "training isn't suggested when there's no desk to staff" {
@@ -143,13 +158,25 @@ fn any_town(seed: Int) -> Election {
     blanket_town(seed),
     multilingual_town(seed),
     busy_town(seed),
+    with_declines(varied_town(seed), seed),
+    with_declines(busy_town(seed), seed),
   )
 }
 
-fn all_trained(election: Election) -> Election {
-  var trained = copy election
-  for edit person in trained.workers { person.skills = copy Skill.all }
-  trained
+test "declining a skill that the worker has changes nothing" (seed: u32) {
+  election = any_town(seed)
+  var declining = copy election
+  for edit person in declining.workers { person.declines += person.skills }
+  expect allocate(declining) == allocate(election)
+}
+
+test "declining courses changes nobody's job" (seed: u32) {
+  election = each(varied_town(seed), busy_town(seed))
+  jobs = [election, with_declines(election, seed)].map(town => {
+    allocate(town).assignments.map(given => Assignment { ..given, held_back_by: [] })
+  })
+
+  expect jobs[0] == jobs[1]
 }
 
 fn position_of(training: Training, election: Election) -> Size {
