@@ -37,7 +37,7 @@ pub type Roster {
   post_ids: Map<Job, Size> = Map(),
   post_of: List<Size?>,  // For each worker, so nobody can have two.
   free: BitSet,
-  near_a_job: BitSet = BitSet(),  // Workers who can reach a precinct that has hired someone.
+  near_a_job: BitSet = BitSet(),  // Workers who could learn a job that someone has been hired for.
 
   // Workers whom no chain can release, now or later. Skipping them keeps refusals quick.
   tied_up: Pools = Pools {},
@@ -103,11 +103,8 @@ pub fn Roster.hire(edit self, precinct: Size, roles: [Role]) -> Refusal? {
   short = match @known_shortage(crew, :trained) {
     some(competing) => @post_to_blame(competing)
     none => @fill_all(crew, :trained, edit attempt) else {
-      if not crew.is_empty() {
-        @releasable = BitSet()
-        @near_a_job.add_all(@within_reach[precinct])
-      }
-
+      if not crew.is_empty() { @releasable = BitSet() }
+      for post in crew { @near_a_job.add_all(@posts[post].candidates.trainable) }
       return none
     }
   }

@@ -34,6 +34,15 @@ timeout 50 "$PROGRAM" --json untrained.json > plan.json
 grep -q '"spare_workers":\["w20000","w20001"\]' plan.json
 test "$(grep -o '"courses"' plan.json | wc -l)" -gt 4000
 
+# The same, with 28 more left over who decline every course. The searches mustn't head for them.
+county 20030 8000 | sed -e 's/"skills":\[[^]]*\]/"skills":["clerk","supervisor"]/' \
+  -e '/"w[0-9]*[0-5]"/s/"supervisor"/"interpreter"/' \
+  -e '/"w200[0-2][0-9]"/s/"skills":\[[^]]*\]/"skills":[],"declines":["clerk","supervisor","interpreter"]/' \
+  -e '/"w2000[01]"/s/"declines":\[[^]]*\]/"declines":[]/' > unwilling.json
+timeout 60 "$PROGRAM" --json unwilling.json > plan.json
+test "$(grep -o '"courses"' plan.json | wc -l)" -gt 4000
+test "$(grep -o '"worker":"w200[0-2][0-9]"' plan.json | sort -u | wc -l)" -eq 2
+
 # Every precinct needs two desks, and lists a language that nobody needs. There are just enough
 # workers for half of the second desks, so none of them is left to be an idle interpreter.
 county 20000 8000 | sed -e 's/"skills":\[[^]]*\]/"skills":["clerk","supervisor","interpreter"]/' \
