@@ -21,6 +21,13 @@ pub data Assignment is Json {
   held_back_by: List<Obstacle>,  // Why its requests were refused, from the first to the last.
 }
 
+// Returns who has each role at the precinct.
+pub fn Assignment.teams(self) -> List<(Role, List<Name>)> {
+  var teams: List<(Role, List<Name>)> = [(:supervisor, @supervisors), (:clerk, @clerks)]
+  for team in @interpreters { teams.push((:interpreter(team.language), team.workers)) }
+  teams
+}
+
 pub type Need = desks | booths | interpreter(Name)
 
 // A minimum that can't be met.
@@ -43,3 +50,9 @@ pub data Plan is Json {
   spare_desks: Size,
   spare_booths: Size,
 }
+
+// Someone to train, and the job that they then have.
+pub data Seat is Json { worker: Name, role: Role, precinct: Name }
+
+// Whom to train, in the order of their ids, and the plans without and with that training.
+pub data Seating is Json { courses: List<Seat>, before: Plan, after: Plan }

@@ -1,9 +1,10 @@
-// The library's entry point. It takes an Election and returns a Plan, and uses no ports.
+// The library's entry points. Each takes an Election, and uses no ports.
 import ./audit
 import ./election { Election, Problem }
-import ./plan { Plan }
+import ./plan { Plan, Seating }
 import ./planner
 import ./promises
+import ./seats
 
 pub fn allocate(election: Election) -> Plan fails Problem uses nothing {
   claim succeeds == promises.is_consistent(election)
@@ -16,4 +17,12 @@ pub fn allocate(election: Election) -> Plan fails Problem uses nothing {
   plan = planner.run(election.sorted())
   if audit.fault(election, plan) is some(fault) { panic("the plan failed its audit: {fault.name}") }
   plan
+}
+
+// Chooses at most `seat_count` courses that give a better plan. It may not be the best possible.
+pub fn choose_training(election: Election, seat_count: u16) -> Seating fails Problem uses nothing {
+  before = allocate(election)
+  chosen = seats.choose(election.sorted(), seat_count)
+  after = allocate(seats.with_courses(election, chosen))
+  Seating { courses: chosen.map(course => course.seat_in(after)), before, after }
 }

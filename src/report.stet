@@ -1,6 +1,5 @@
 // Writes a plan for people to read.
 import unicode
-import ./election { Name }
 import ./plan { Assignment, Gain, Need, Obstacle, Plan }
 import ./roles { Role }
 import ./waits { Seconds }
@@ -81,9 +80,7 @@ fn training_lines(plan: Plan) -> List<Text> {
 }
 
 fn staff_lines(given: Assignment) -> List<Text> {
-  var teams: List<(Role, List<Name>)> = [(:supervisor, given.supervisors), (:clerk, given.clerks)]
-  for team in given.interpreters { teams.push((:interpreter(team.language), team.workers)) }
-  teams.retain(((_, workers)) => not workers.is_empty())
+  teams = given.teams().filter(((_, workers)) => not workers.is_empty())
   teams.map(((role, workers)) => "{given.precinct} {role_name(role)}s: {workers.join(", ")}")
 }
 

@@ -1,0 +1,129 @@
+// The cases from the ticket that added training seats.
+import json
+import ../election { Election, LanguageNeed, Precinct, Skill, Worker }
+import ../plan { Plan, Seat, Seating }
+import ../polling { allocate, choose_training }
+import ../report
+import ../roles { Role }
+import ../samples { crew, election_of, precinct, spanish, worker }
+
+const riverton_json: [u8] = embed "../../examples/riverton.json"
+
+fn riverton() -> Election { json.decode<Election>(riverton_json) }
+
+fn site(id: Str, hourly: u16, take languages: List<LanguageNeed> = []) -> Precinct {
+  Precinct {
+    ..precinct(id, 0, languages),
+    arrivals: List.filled(10, hourly),
+    contests: 12,
+    room_m2: 200,
+  }
+}
+
+fn town(precincts: [Precinct], clerks: Size, others: [Worker]) -> Election {
+  election_of(precincts, crew(1, clerks) + others, desks: 5, booths: 30)
+}
+
+fn ann_and_bob() -> List<Worker> { [worker("ann", []), worker("bob", [])] }
+
+fn seat(id: Str, role: Role, at: Str) -> Seat { Seat { worker: id, role, precinct: at } }
+
+// The worst waits before and after, in minutes.
+fn worst_waits(seating: Seating) -> Text {
+  worst = [seating.before, seating.after].map(plan => {
+    plan.assignments.filter_map(given => given.waits?.worst).max() else panic("a precinct is open")
+  })
+
+  worst.map(seconds => (F64(seconds) / 60.0).to_fixed(1)).join(" to ")
+}
+
+fn unmet(seating: Seating) -> (Int, Int) {
+  (seating.before.shortfalls.size, seating.after.shortfalls.size)
+}
+
+test "Riverton has a use for two of eight seats" {
+  seating = choose_training(riverton(), 8)
+  expect seating.courses == [
+    seat("bea", :interpreter("Spanish"), "Harbor"),
+    seat("jin", :interpreter("Korean"), "Campus"),
+  ]
+  expect unmet(seating) == (1, 0) and worst_waits(seating) == "40.4 to 26.6"
+}
+
+test "Riverton's one seat goes to a minimum, though the worst wait grows" {
+  seating = choose_training(riverton(), 1)
+  expect seating.courses == [seat("jin", :interpreter("Korean"), "Campus")]
+  expect unmet(seating) == (1, 0) and worst_waits(seating) == "40.4 to 44.4"
+}
+
+test "if jin declines, Riverton's one seat goes to the worst wait" {
+  var election = riverton()
+  for edit person in election.workers {
+    if person.id == "jin" { person.declines = [:interpreter] }
+  }
+
+  seating = choose_training(election, 1)
+  expect seating.courses == [seat("bea", :interpreter("Spanish"), "Harbor")]
+  expect unmet(seating) == (1, 1) and worst_waits(seating) == "40.4 to 26.6"
+}
+
+test "with no seats, the plan stays as it is" {
+  plan = allocate(riverton())
+  expect choose_training(riverton(), 0) == Seating { courses: [], before: plan, after: plan }
+}
+
+test "a desk's two clerks are trained together or not at all" {
+  election = town([site("Elm", 100)], 2, ann_and_bob())
+  one = choose_training(election, 1)
+  expect one.courses.is_empty() and worst_waits(one) == "406.8 to 406.8"
+  two = choose_training(election, each(2, 65_535))
+  expect two.courses == [seat("ann", :clerk, "Elm"), seat("bob", :clerk, "Elm")]
+  expect worst_waits(two) == "406.8 to 2.6"
+}
+
+test "the seats and the training line both pass over someone who declines" {
+  ann = Worker { ..worker("ann", []), declines: [:clerk] }
+  election = town([site("Elm", 100)], 2, [ann, worker("bob", []), worker("cy", [])])
+  expect choose_training(election, 3).courses
+    == [seat("bob", :clerk, "Elm"), seat("cy", :clerk, "Elm")]
+  expect report.text(allocate(election)).contains(
+    "alone)\n  Elm: train bob as clerk and cy as clerk, to cut its worst wait to 2.6 minutes\n\n"
+  )
+}
+
+test "nobody is trained for a wait that's within the target, or under a minute" {
+  var election = town([site("Elm", 50)], 2, ann_and_bob())
+  seating = choose_training(election, 2)
+  expect seating.courses == [seat("ann", :clerk, "Elm"), seat("bob", :clerk, "Elm")]
+  expect worst_waits(seating) == "5.1 to 0.4"
+  election.rules.target_wait_seconds = 600
+  expect choose_training(election, 2).courses.is_empty()
+  quiet = choose_training(town([site("Elm", 20)], 2, ann_and_bob()), 2)
+  expect quiet.courses.is_empty() and worst_waits(quiet) == "0.6 to 0.6"
+}
+
+test "opening a precinct comes before any wait" {
+  election = town([site("Elm", 100), site("Ash", 5)], 5, ann_and_bob())
+  one = choose_training(election, 1)
+  expect one.before.assignments[0].waits is none and one.after.assignments[0].waits is not none
+  expect one.courses == [seat("ann", :supervisor, "Elm")] and worst_waits(one) == "2.6 to 406.8"
+  two = choose_training(election, 2)
+  expect two.courses == [seat("ann", :supervisor, "Elm"), seat("bob", :clerk, "Elm")]
+  expect two.after.shortfalls.is_empty() and worst_waits(two) == "2.6 to 2.6"
+}
+
+test "a second seat lets the only Spanish speaker change courses" {
+  precincts = [site("Elm", 20, [spanish(20)]), site("Ash", 5)]
+  election = town(precincts, 4, [worker("ann", [], ["Spanish"]), worker("bob", [])])
+  one = choose_training(election, 1)
+  expect one.courses == [seat("ann", :supervisor, "Elm")] and unmet(one) == (3, 1)
+  two = choose_training(election, 2)
+  expect two.courses
+    == [seat("ann", :interpreter("Spanish"), "Elm"), seat("bob", :supervisor, "Elm")]
+  expect unmet(two) == (3, 0)
+}
+
+test "an election that contradicts itself is refused" {
+  election = town([site("Elm", 20)], 2, [worker("ann", []), worker("Ann", [])])
+  expect choose_training(election, each(0, 1)) fails :repeated_worker("Ann")
+}
