@@ -10,16 +10,31 @@ import ./report
 // Shares poll workers, check-in desks and voting booths among precincts.
 data Options {
   file: cli.FileOrDash?,  // the election, as JSON (default: standard input)
+  seats: u16?,            // choose whom to train, for at most N training seats
   as_json: Bool,          // print the plan as JSON
 }
 
-Options is cli.Cli { file as "FILE", as_json as "--json" }
+Options is cli.Cli { file as "FILE", seats as "--seats N", as_json as "--json" }
 
 const bad_input = 2
 const lost_output = 3
 
 fn read_election(file: cli.FileOrDash?) -> Election {
   json.decode_strict<Election>(io.reader_or_stdin(file?.path()).read_all())
+}
+
+fn answer(election: Election, options: Options) -> Text {
+  if options.seats is some(seats) {
+    seating = polling.choose_training(election, seats)
+    return if options.as_json {
+      "{json.encode(seating)}\n"
+    } else {
+      report.with_seats(seating, seats)
+    }
+  }
+
+  plan = polling.allocate(election)
+  if options.as_json { "{json.encode(plan)}\n" } else { report.text(plan) }
 }
 
 fn report_error(exit_code: u8, message: Str) -> u8 {
@@ -29,8 +44,7 @@ fn report_error(exit_code: u8, message: Str) -> u8 {
 fn main() -> u8 {
   options = cli.read<Options>("polling") catch e { return cli.report(e) }
   election = read_election(options.file) catch e { return report_error(bad_input, "{e}") }
-  plan = polling.allocate(election) catch e { return report_error(bad_input, "{e}") }
-  output = if options.as_json { "{json.encode(plan)}\n" } else { report.text(plan) }
+  output = answer(election, options) catch e { return report_error(bad_input, "{e}") }
   io.with_stdout(add => add(output)) catch e {
     return report_error(lost_output, "the output is incomplete: {e}")
   }

@@ -39,6 +39,64 @@ test "the README's example" with scenarios {
   })
 }
 
+test "the seats come first, and then the report for the election with those skills" with scenarios {
+  with_tool(() => {
+    write_file("riverton.json", riverton)
+    trained = riverton.utf8_lossy()
+      .replace(`["clerk"], "speaks": ["Korean"]`, `["clerk", "interpreter"], "speaks": ["Korean"]`)
+      .replace(
+        `8000, "skills": ["clerk"], "speaks"`,
+        `8000, "skills": ["clerk", "interpreter"], "speaks"`,
+      )
+    expect run_command("--seats 8 riverton.json") == CommandResult {
+      stdout: """
+        Training seats: 2 of 8 used
+          bea as Spanish interpreter, at Harbor
+          jin as Korean interpreter, at Campus
+          Closed precincts: 0 before, 0 after
+          Unmet minimums: 1 before, 0 after
+          Worst wait in minutes: 40.4 before, 26.6 after
+
+        {run_command("", input: trained).stdout}
+        """,
+    }
+
+    expect run_command("--seats 0 riverton.json") == CommandResult {
+      stdout: """
+        Training seats: 0 of 0 used
+          Closed precincts: 0 before, 0 after
+          Unmet minimums: 1 before, 1 after
+          Worst wait in minutes: 40.4 before, 40.4 after
+
+        {riverton_report.utf8_lossy()}
+        """,
+    }
+  })
+}
+
+test "the seats' JSON has the courses and both plans" with scenarios {
+  with_tool(() => {
+    untrained = village.replace(`["supervisor"]`, "[]")
+    before = run_command("--json", input: untrained).stdout.trim()
+    after = run_command("--json village.json").stdout.trim()
+    courses = `[{"worker":"ann","role":"supervisor","precinct":"Elm"}]`
+    expect run_command("--json --seats 65535", input: untrained) == CommandResult {
+      stdout: "\{\"courses\":{courses},\"before\":{before},\"after\":{after}}\n",
+    }
+
+    expect run_command("--json --seats 1", input: riverton.utf8_lossy()).stdout.starts_with(
+      `{"courses":[{"worker":"jin","role":{"interpreter":"Korean"},"precinct":"Campus"}],"before":{`
+    )
+  })
+}
+
+test "seats have to be a whole number from 0 to 65,535" with scenarios {
+  with_tool(() => {
+    refused = run_command("village.json --seats {each("-1", "1.5", "65536", "")}")
+    expect refused.exit_code == 2 and refused.stdout == "" and refused.stderr.contains("--seats")
+  })
+}
+
 test "the plan's JSON reads back as what the library returns" with scenarios {
   with_tool(() => {
     output = run_command("--json village.json").stdout

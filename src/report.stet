@@ -1,6 +1,6 @@
 // Writes a plan for people to read.
 import unicode
-import ./plan { Assignment, Gain, Need, Obstacle, Plan }
+import ./plan { Assignment, Gain, Need, Obstacle, Plan, Seating }
 import ./roles { Role }
 import ./waits { Seconds }
 
@@ -16,6 +16,27 @@ pub fn text(plan: Plan) -> Text {
     "{tie_break}\n",
   ]
   sections.filter(part => not part.is_empty()).join("\n")
+}
+
+// Lists whom to train and what that changes, and then the plan once they're trained.
+pub fn with_seats(seating: Seating, seats: u16) -> Text {
+  var lines =
+    seating.courses.map(seat => "{seat.worker} as {role_name(seat.role)}, at {seat.precinct}")
+  lines.push(change("Closed precincts", seating, plan => "{closed_precincts(plan)}"))
+  lines.push(change("Unmet minimums", seating, plan => "{plan.shortfalls.size}"))
+  lines.push(change("Worst wait in minutes", seating, worst_wait))
+  title = "Training seats: {seating.courses.size} of {seats} used"
+  "{section(title, lines)}\n{text(seating.after)}"
+}
+
+fn change(label: Str, seating: Seating, figure: fn(Plan) -> Text) -> Text {
+  "{label}: {figure(seating.before)} before, {figure(seating.after)} after"
+}
+
+fn closed_precincts(plan: Plan) -> Size { plan.assignments.count(given => given.waits is none) }
+
+fn worst_wait(plan: Plan) -> Text {
+  plan.assignments.filter_map(given => given.waits?.worst).max().map(minutes) else "-"
 }
 
 fn section(title: Str, lines: [Text]) -> Text {

@@ -1,5 +1,5 @@
 import ./election { LanguageNeed }
-import ./polling { allocate }
+import ./polling { allocate, choose_training }
 import ./samples { crew, election_of, precinct, spanish, worker }
 
 test "a closed precinct and a missing interpreter stand out" {
@@ -45,4 +45,17 @@ test "the wait for an interpreter is that of the language with the longest line"
   ])
   plan = allocate(election_of([elm], crew(1, 8, 1) + [worker("k0", [:interpreter], ["Korean"])]))
   expect wait_cells(plan.assignments[0])[2] == "5.0"
+}
+
+test "there's no worst wait until a precinct opens, and a trainee's id can't add a line" {
+  election = election_of([precinct("Elm", 10)], crew(0, 2) + [worker("ann\nbo", [])])
+  expect with_seats(choose_training(election, 3), 3).starts_with("""
+    Training seats: 1 of 3 used
+      ann\u{fffd}bo as supervisor, at Elm
+      Closed precincts: 1 before, 0 after
+      Unmet minimums: 2 before, 0 after
+      Worst wait in minutes: - before, 0.2 after
+
+    Longest
+    """)
 }
