@@ -59,6 +59,20 @@ pub fn all_trained(town: Election) -> Election {
   trained
 }
 
+pub fn shuffled(election: Election, seed: Int) -> Election {
+  var mixed = copy election, rng = random.new(seed)
+  rng.shuffle(edit mixed.precincts)
+  rng.shuffle(edit mixed.workers)
+  for edit site in mixed.precincts { rng.shuffle(edit site.languages) }
+  for edit person in mixed.workers {
+    rng.shuffle(edit person.skills)
+    rng.shuffle(edit person.speaks)
+    rng.shuffle(edit person.declines)
+  }
+
+  mixed
+}
+
 pub fn can_all_be_filled(election: Election, jobs: [Job]) -> Bool { unfilled(election, jobs) == 0 }
 
 // The fewest of these jobs that have to stay empty, by a general matching that shares no code with
@@ -267,6 +281,31 @@ pub fn busy_town(seed: Int) -> Election {
     rules: Rules {
       desks_per_supervisor: rng.between(2, 4),
       target_wait_seconds: pick<u32>(edit rng, [0, 300]),
+    },
+  }
+}
+
+// A town with few workers, many of them untrained, so that courses compete for the same people.
+// Its precincts and languages are in byte order.
+pub fn understaffed_town(seed: Int) -> Election {
+  var rng = random.new(seed)
+  precincts = awkward_ids[..1 + rng.below(3)].map(id => varied_precinct(edit rng, id))
+  trained = pick(edit rng, [0.1, 0.3, 0.5])
+  workers = List.filled_by(rng.between(3, 4 + 3 * precincts.size), at => Worker {
+    ..random_worker(edit rng, "w{at}"),
+    max_travel_m: if rng.chance(0.6) { none } else { 2000 },
+    skills: Skill.all.filter(_ => rng.chance(trained)),
+    declines: Skill.all.filter(_ => rng.chance(0.15)),
+  })
+
+  Election {
+    ..election_of(precincts, workers, booths: u32(precincts.size * rng.between(2, 6))),
+    rules: Rules {
+      clerks_per_desk: 1 + rng.below(2),
+      desks_per_supervisor: 1 + rng.below(3),
+      desk_m2: 3,
+      booth_m2: 2,
+      target_wait_seconds: pick<u32>(edit rng, [0, 0, 90, 900]),
     },
   }
 }

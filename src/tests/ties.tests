@@ -3,25 +3,12 @@ import ../election { Election, Precinct }
 import ../plan { Assignment }
 import ../polling { allocate }
 import ../samples {
-  blanket_town, crew, election_of, precinct, random_election, spanish, varied_town,
+  blanket_town, crew, election_of, precinct, random_election, shuffled, spanish, varied_town,
 }
 import ./model { is_possible, setup_of }
 
 fn any_town(seed: Int) -> Election {
   each(random_election(seed), varied_town(seed), blanket_town(seed))
-}
-
-fn shuffled(election: Election, seed: Int) -> Election {
-  var mixed = copy election, rng = random.new(seed)
-  rng.shuffle(edit mixed.precincts)
-  rng.shuffle(edit mixed.workers)
-  for edit site in mixed.precincts { rng.shuffle(edit site.languages) }
-  for edit person in mixed.workers {
-    rng.shuffle(edit person.skills)
-    rng.shuffle(edit person.speaks)
-  }
-
-  mixed
 }
 
 test "the order of the input changes nothing" (seed: u32) {
