@@ -5,7 +5,7 @@ import ./plan { Assignment, Course, Interpreters, Need, Obstacle, Plan, Shortfal
 import ./requests { Request, Stage, Turn, goes_before, lines_of }
 import ./roles { Role }
 import ./roster { Job, Roster, Trainee }
-import ./setup { Line }
+import ./setup { Line, Setup }
 import ./training { Suggestion }
 import ./waits { Waits }
 
@@ -23,13 +23,48 @@ type Planner {
   set_aside: List<List<Line>>,
   obstacles: List<List<Obstacle>>,
   suggestions: List<Suggestion> = [],
+  memory: Memory? = none,
 }
+
+// What the precincts asked for in earlier plans. Working that out is most of a plan's cost, and
+// doesn't depend on the workers. A Memory is only good for one set of precincts and rules.
+pub type Memory { requests: Map<Situation, List<Request>> = Map() }
+
+data Situation { stage: Stage, precinct: Size, setup: Setup, askable: List<Line> }
+
+pub fn Memory.new() -> Memory { Memory {} }
 
 // If there are trainees, training them would remove the obstacle.
 data Refusal { obstacle: Obstacle, trainees: List<Trainee> = [] }
 
 // The election has to be valid and sorted.
 pub fn run(election: Election) -> Plan {
+  var planner = Planner(election)
+  shortfalls = planner.serve_every_stage()
+  planner.finish(shortfalls)
+}
+
+// Returns just the stations that `run` would give each precinct.
+pub fn setups(election: Election, edit memory: Memory) -> List<Setup> {
+  var planner = Planner(election)
+  planner.memory = replace(edit memory, Memory())
+  _ = planner.serve_every_stage()
+  memory = planner.memory.take() else panic("the planner keeps its memory")
+  planner.ledger.setups
+}
+
+fn Planner.new(election: Election) -> Planner {
+  Planner {
+    election,
+    ledger: Ledger(election),
+    roster: Roster(election),
+    blocked: List.filled(election.precincts.size, Map()),
+    set_aside: List.filled(election.precincts.size, []),
+    obstacles: List.filled(election.precincts.size, []),
+  }
+}
+
+fn Planner.serve_every_stage(edit self) -> List<Shortfall> {
   // No station opens unless its precinct's hiring has just succeeded.
   claim before Ledger.grant(_, granted, _) { last Roster.hire(precinct: granted) returned none }
 
@@ -49,22 +84,13 @@ pub fn run(election: Election) -> Plan {
     }
   }
 
-  var planner = Planner {
-    election,
-    ledger: Ledger(election),
-    roster: Roster(election),
-    blocked: List.filled(election.precincts.size, Map()),
-    set_aside: List.filled(election.precincts.size, []),
-    obstacles: List.filled(election.precincts.size, []),
-  }
-
-  planner.serve(:opening)
-  planner.serve(:first_interpreters)
-  planner.serve(:other_minimums)
-  planner.serve(:idle_interpreters)
-  shortfalls = planner.shortfalls()
-  planner.serve(:extras)
-  planner.finish(shortfalls)
+  @serve(:opening)
+  @serve(:first_interpreters)
+  @serve(:other_minimums)
+  @serve(:idle_interpreters)
+  shortfalls = @shortfalls()
+  @serve(:extras)
+  shortfalls
 }
 
 // Grants or refuses requests until no precinct has any left for this stage.
@@ -95,9 +121,14 @@ fn queue_up(edit turns: Heap<Turn>, precinct: Size, wanted: [Request]) {
   turns.push(Turn { urgency: first.urgency, precinct }, goes_before)
 }
 
-fn Planner.requests(self, stage: Stage, precinct: Size) -> List<Request> {
+fn Planner.requests(edit self, stage: Stage, precinct: Size) -> List<Request> {
   site = @election.precincts[precinct]
-  requests.for_stage(stage, site, @ledger.setups[precinct], @election.rules, @askable(precinct))
+  setup = @ledger.setups[precinct]
+  askable = @askable(precinct)
+  edit memory = @memory else return requests.for_stage(stage, site, setup, @election.rules, askable)
+  memory.requests.get_or_insert_by(Situation { stage, precinct, setup, askable }, () => {
+    requests.for_stage(stage, site, setup, @election.rules, askable)
+  })
 }
 
 fn Planner.askable(self, precinct: Size) -> List<Line> {

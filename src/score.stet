@@ -25,13 +25,9 @@ pub Score is Ordered
 
 // The election has to be sorted, as its plan is.
 pub fn of(election: Election, plan: Plan) -> Score {
-  var score = Score {}
-  for at, given in plan.assignments {
-    score.add(election.precincts[at], setup_of(given), election.rules)
-  }
-
-  score.waits.sort_by(minutes => -minutes)
-  score
+  total(List.filled_by(plan.assignments.size, precinct => {
+    at(election.precincts[precinct], setup_of(plan.assignments[precinct]), election.rules)
+  }))
 }
 
 fn setup_of(given: Assignment) -> Setup {
@@ -39,23 +35,33 @@ fn setup_of(given: Assignment) -> Setup {
   Setup { desks: given.desks, booths: given.booths, interpreters }
 }
 
-fn Score.add(edit self, site: Precinct, setup: Setup, rules: Rules) {
-  if not setup.is_open() {
-    @voters_at_closed += site.voters()
-    @closed += 1
-    return
-  }
-
+// One precinct's part of the score. Its waits are in no order.
+pub fn at(site: Precinct, setup: Setup, rules: Rules) -> Score {
+  if not setup.is_open() { return Score { voters_at_closed: site.voters(), closed: 1 } }
+  var score = Score {}
   for language, need in site.languages {
     if setup.interpreters[language] > 0 { continue }
-    @voters_without_interpreter += need.voters
-    if need.voters == 0 { @missing_idle_interpreters += 1 }
+    score.voters_without_interpreter += need.voters
+    if need.voters == 0 { score.missing_idle_interpreters += 1 }
   }
 
-  @missing_desks_and_booths += requests.missing(site, setup, :check_in)
-  @missing_desks_and_booths += requests.missing(site, setup, :voting)
+  score.missing_desks_and_booths =
+    requests.missing(site, setup, :check_in) + requests.missing(site, setup, :voting)
   for group in groups.at(site, setup) {
     wait = group.worst_wait(site, setup, rules)
-    if wait > rules.target_wait_seconds and wait >= 60 { @waits.push(wait / 60) }
+    if wait > rules.target_wait_seconds and wait >= 60 { score.waits.push(wait / 60) }
+  }
+
+  score
+}
+
+pub fn total(parts: [Score]) -> Score {
+  Score {
+    voters_at_closed: parts.sum(part => part.voters_at_closed),
+    closed: parts.sum(part => part.closed),
+    voters_without_interpreter: parts.sum(part => part.voters_without_interpreter),
+    missing_desks_and_booths: parts.sum(part => part.missing_desks_and_booths),
+    missing_idle_interpreters: parts.sum(part => part.missing_idle_interpreters),
+    waits: parts.flat_map(part => part.waits).sorted_by(minutes => -minutes),
   }
 }

@@ -3,6 +3,7 @@
 // More training can make a plan worse, so a course is only ever judged by planning again with it.
 import ./election { Election, Name, Skill }
 import ./plan { Plan, Seat }
+import ./judge { Judge }
 import ./planner
 import ./score { Score }
 
@@ -22,7 +23,8 @@ data Step { added: List<Enrollment>, score: Score }
 pub fn choose(election: Election, seats: u16) -> List<Enrollment> {
   var chosen = List<Enrollment>()
   if seats == 0 { return chosen }  // A better plan needs at least one of its courses.
-  while after_best_step(election, chosen, seats) is some(next) { chosen = next }
+  var judge = Judge(election)
+  while after_best_step(election, edit judge, chosen, seats) is some(next) { chosen = next }
   chosen
 }
 
@@ -38,16 +40,21 @@ pub fn with_courses(election: Election, courses: [Enrollment]) -> Election {
 }
 
 // Returns the courses that are left after the best step that qualifies, if there is one.
-fn after_best_step(election: Election, chosen: [Enrollment], seats: u16) -> List<Enrollment>? {
+fn after_best_step(
+  election: Election,
+  edit judge: Judge,
+  chosen: [Enrollment],
+  seats: u16,
+) -> List<Enrollment>? {
   trained = with_courses(election, chosen)
   plan = planner.run(trained)
   so_far = score.of(trained, plan)
   var steps =
-    additions(trained, plan).map(added => Step { added, score: score_with(trained, added) })
+    additions(trained, plan).map(added => Step { added, score: judge.score(chosen + added) })
   steps.retain(step => step.score < so_far)
   steps.sort_by(step => (step.score, step.added.size, step.added.map(course => course.sort_key())))
   for step in steps {
-    kept = after_withdrawals(election, in_order(chosen + step.added), step.score)
+    kept = after_withdrawals(edit judge, in_order(chosen + step.added), step.score)
     if kept.size <= seats { return kept }
   }
 
@@ -75,7 +82,7 @@ fn additions(election: Election, plan: Plan) -> List<List<Enrollment>> {
 
 // Withdraws each course that the plan is no worse without. `with_all` is the score before that.
 fn after_withdrawals(
-  election: Election,
+  edit judge: Judge,
   take courses: List<Enrollment>,
   take with_all: Score,
 ) -> List<Enrollment> {
@@ -83,7 +90,7 @@ fn after_withdrawals(
   while untried > 0 {
     untried -= 1
     others = courses[..untried] + courses[untried + 1..]
-    without = score_with(election, others)
+    without = judge.score(others)
     if without <= with_all {
       courses = others
       with_all = without
@@ -92,11 +99,6 @@ fn after_withdrawals(
   }
 
   courses
-}
-
-fn score_with(election: Election, courses: [Enrollment]) -> Score {
-  trained = with_courses(election, courses)
-  score.of(trained, planner.run(trained))
 }
 
 // Finds the trainee's job. They have one, and it takes their new skill, since otherwise the same

@@ -1,13 +1,15 @@
 # county WORKERS REACH_M writes an election with 5,000 precincts on a map that's 80 km square.
+# With PRECINCTS as a third argument, the map's area and the equipment are in proportion.
 county() {
-  awk -v workers="$1" -v reach="$2" '
+  awk -v workers="$1" -v reach="$2" -v precincts="${3:-5000}" '
     function below(n) { seed = (seed * 16807) % 2147483647; return seed % n }
-    function place() { return "{\"x\":" below(80000) ",\"y\":" below(80000) "}" }
+    function place() { return "{\"x\":" below(side) ",\"y\":" below(side) "}" }
     BEGIN {
       seed = 1
+      side = int(80000 * sqrt(precincts / 5000))
       split("Spanish Spanish Spanish Chinese Korean Tagalog Armenian", languages)
-      print "{\"desks\":12000,\"booths\":50000,\"precincts\":["
-      for (p = 0; p < 5000; p++) {
+      printf "{\"desks\":%d,\"booths\":%d,\"precincts\":[\n", precincts * 12 / 5, precincts * 10
+      for (p = 0; p < precincts; p++) {
         busy = 10 + below(150)
         printf "%s{\"id\":\"p%d\",\"place\":%s,", p ? "," : "", p, place()
         printf "\"contests\":%d,\"room_m2\":%d,\"arrivals\":[", 8 + below(20), 30 + below(150)
@@ -25,4 +27,9 @@ county() {
       }
       print "]}"
     }'
+}
+
+# short_staffed PRECINCTS writes a county with eight workers for each precinct, half of them untrained.
+short_staffed() {
+  county $((8 * $1)) 8000 "$1" | sed '/"w[0-9]*[0-4]"/s/"skills":\[[^]]*\]/"skills":[]/'
 }
