@@ -1,4 +1,5 @@
 // Scores one election's plans for many sets of courses, without repeating what they have in common.
+import parallel
 import ./election { Election, Skill }
 import ./planner { Memory }
 import ./score { Score }
@@ -25,4 +26,29 @@ pub fn Judge.score(edit self, courses: [Enrollment]) -> Score {
       score.at(@election.precincts[precinct], setups[precinct], @election.rules)
     })
   }))
+}
+
+// Judges who work side by side, since threads can't share what one remembers.
+pub type Panel { judges: List<Judge> }
+
+// This only affects the speed. Each judge has to work out the same things once.
+pub const panel_size = 8
+
+pub fn Panel.new(election: Election) -> Panel {
+  Panel { judges: List.filled(panel_size, Judge(election)) }
+}
+
+// Shares the items among the judges, and returns the results in order.
+pub fn Panel.map<T, U: Owned + Copy>(
+  edit self,
+  items: [T],
+  f: pure fn(edit Judge, T) -> U,
+) -> List<U> {
+  one_each = List.filled_by(panel_size + 1, bound => bound)
+  shares = parallel.map_parts(edit @judges, one_each, (at, edit judges) => {
+    share = items[items.size * at / panel_size..items.size * (at + 1) / panel_size]
+    share.map(item => f(edit judges[0], item))
+  })
+
+  shares.join([])
 }

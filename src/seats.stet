@@ -3,7 +3,7 @@
 // More training can make a plan worse, so a course is only ever judged by planning again with it.
 import ./election { Election, Name, Skill }
 import ./plan { Plan, Seat }
-import ./judge { Judge }
+import ./judge { Judge, Panel, panel_size }
 import ./planner
 import ./score { Score }
 
@@ -23,8 +23,8 @@ data Step { added: List<Enrollment>, score: Score }
 pub fn choose(election: Election, seats: u16) -> List<Enrollment> {
   var chosen = List<Enrollment>()
   if seats == 0 { return chosen }  // A better plan needs at least one of its courses.
-  var judge = Judge(election)
-  while after_best_step(election, edit judge, chosen, seats) is some(next) { chosen = next }
+  var panel = Panel(election)
+  while after_best_step(election, edit panel, chosen, seats) is some(next) { chosen = next }
   chosen
 }
 
@@ -42,20 +42,25 @@ pub fn with_courses(election: Election, courses: [Enrollment]) -> Election {
 // Returns the courses that are left after the best step that qualifies, if there is one.
 fn after_best_step(
   election: Election,
-  edit judge: Judge,
+  edit panel: Panel,
   chosen: [Enrollment],
   seats: u16,
 ) -> List<Enrollment>? {
   trained = with_courses(election, chosen)
   plan = planner.run(trained)
   so_far = score.of(trained, plan)
-  var steps =
-    additions(trained, plan).map(added => Step { added, score: judge.score(chosen + added) })
+  var steps = panel.map(additions(trained, plan), (edit judge, added) => {
+    Step { added, score: judge.score(chosen + added) }
+  })
+
   steps.retain(step => step.score < so_far)
   steps.sort_by(step => (step.score, step.added.size, step.added.map(course => course.sort_key())))
-  for step in steps {
-    kept = after_withdrawals(edit judge, in_order(chosen + step.added), step.score)
-    if kept.size <= seats { return kept }
+  for best in steps.chunks(panel_size) {
+    left = panel.map(best, (edit judge, step) => {
+      after_withdrawals(edit judge, in_order(chosen + step.added), step.score)
+    })
+
+    if left.first_where(courses => courses.size <= seats) is some(kept) { return kept }
   }
 
   none
