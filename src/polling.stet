@@ -4,7 +4,8 @@ import ./election { Election, Problem }
 import ./plan { Plan, Seating }
 import ./planner
 import ./promises
-import ./seats
+import ./seat_audit
+import ./seats { Enrollment }
 
 pub fn allocate(election: Election) -> Plan fails Problem uses nothing {
   claim succeeds == promises.is_consistent(election)
@@ -21,8 +22,27 @@ pub fn allocate(election: Election) -> Plan fails Problem uses nothing {
 
 // Chooses at most `seat_count` courses that give a better plan. It may not be the best possible.
 pub fn choose_training(election: Election, seat_count: u16) -> Seating fails Problem uses nothing {
+  claim if succeeds { result.courses.size <= seat_count }
+  claim if succeeds { promises.are_allowed(election, result.courses) }
+  claim if succeeds { seat_audit.fault(election.sorted(), result) is none }
+
+  // The plans that are shown are those without and with exactly the listed skills.
+  claim if succeeds { result.before == allocate(election) }
+  claim if succeeds {
+    result.after == allocate(seats.with_courses(election, result.courses.map(seat => Enrollment {
+      worker: seat.worker,
+      skill: seat.role.skill(),
+    })))
+  }
+
   before = allocate(election)
-  chosen = seats.choose(election.sorted(), seat_count)
+  sorted = election.sorted()
+  chosen = seats.choose(sorted, seat_count)
   after = allocate(seats.with_courses(election, chosen))
-  Seating { courses: chosen.map(course => course.seat_in(after)), before, after }
+  seating = Seating { courses: chosen.map(course => course.seat_in(after)), before, after }
+  if seat_audit.fault(sorted, seating) is some(fault) {
+    panic("the seats failed their audit: {fault.name}")
+  }
+
+  seating
 }

@@ -1,8 +1,8 @@
 // The rules that a plan has to keep, as terms for claims. They're written from NOTES.md, and call
 // none of the code that they judge.
 import unicode
-import ./election { Election, Name, Place, Precinct, Rules, Worker }
-import ./plan { Assignment, Plan }
+import ./election { Election, Name, Place, Precinct, Rules, Skill, Worker }
+import ./plan { Assignment, Plan, Seat }
 import ./roles { Role }
 
 // No id or language is repeated, however it's typed, and everyone who needs an interpreter arrives.
@@ -103,4 +103,24 @@ pub spec fn are_kept(election: Election, plan: Plan) -> Bool {
     and lists_workers_once(election, plan)
     and uses_equipment_once(election, plan)
     and every given in plan.assignments { are_kept_at(election, given) }
+}
+
+pub spec fn is_open_to(worker: Worker, skill: Skill) -> Bool {
+  not worker.skills.has(skill) and not worker.declines.has(skill)
+}
+
+// The worker lacks the skill that the job takes, and hasn't declined it.
+pub spec fn may_train_as(worker: Worker, role: Role) -> Bool {
+  match role {
+    :supervisor => is_open_to(worker, :supervisor)
+    :clerk => is_open_to(worker, :clerk)
+    :interpreter(_) => is_open_to(worker, :interpreter)
+  }
+}
+
+// Nobody has two seats, or one for a course that they don't need or want.
+pub spec fn are_allowed(election: Election, courses: [Seat]) -> Bool {
+  courses.all_distinct(seat => seat.worker) and every seat in courses {
+    any worker in election.workers { worker.id == seat.worker and may_train_as(worker, seat.role) }
+  }
 }

@@ -21,6 +21,8 @@ data Step { added: List<Enrollment>, score: Score }
 
 // Returns the courses in order. The election has to be valid and sorted.
 pub fn choose(election: Election, seats: u16) -> List<Enrollment> {
+  claim result.size <= seats
+
   var chosen = List<Enrollment>()
   if seats == 0 { return chosen }  // A better plan needs at least one of its courses.
   var panel = Panel(election)
@@ -46,6 +48,8 @@ fn after_best_step(
   chosen: [Enrollment],
   seats: u16,
 ) -> List<Enrollment>? {
+  claim if result is some(courses) { courses.size <= seats }
+
   trained = with_courses(election, chosen)
   plan = planner.run(trained)
   so_far = score.of(trained, plan)
@@ -109,6 +113,8 @@ fn after_withdrawals(
 // Finds the trainee's job. They have one, and it takes their new skill, since otherwise the same
 // people could staff the same stations without the course, which would have been withdrawn.
 pub fn Enrollment.seat_in(self, plan: Plan) -> Seat {
+  claim result.worker == @worker and result.role.skill() == @skill
+
   for given in plan.assignments {
     for (role, workers) in given.teams() {
       if workers.has(@worker) and role.skill() == @skill {
