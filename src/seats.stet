@@ -2,8 +2,8 @@
 //
 // More training can make a plan worse, so a course is only ever judged by planning again with it.
 import ./election { Election, Name, Skill }
+import ./judge { Panel, panel_size }
 import ./plan { Plan, Seat }
-import ./judge { Judge, Panel, panel_size }
 import ./planner
 import ./score { Score }
 
@@ -61,7 +61,7 @@ fn after_best_step(
   steps.sort_by(step => (step.score, step.added.size, step.added.map(course => course.sort_key())))
   for best in steps.chunks(panel_size) {
     left = panel.map(best, (edit judge, step) => {
-      after_withdrawals(edit judge, in_order(chosen + step.added), step.score)
+      after_withdrawals(in_order(chosen + step.added), step.score, courses => judge.score(courses))
     })
 
     if left.first_where(courses => courses.size <= seats) is some(kept) { return kept }
@@ -91,15 +91,15 @@ fn additions(election: Election, plan: Plan) -> List<List<Enrollment>> {
 
 // Withdraws each course that the plan is no worse without. `with_all` is the score before that.
 fn after_withdrawals(
-  edit judge: Judge,
   take courses: List<Enrollment>,
   take with_all: Score,
+  score_with: fn([Enrollment]) -> Score,
 ) -> List<Enrollment> {
   var untried = courses.size
   while untried > 0 {
     untried -= 1
     others = courses[..untried] + courses[untried + 1..]
-    without = judge.score(others)
+    without = score_with(others)
     if without <= with_all {
       courses = others
       with_all = without

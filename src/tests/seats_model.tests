@@ -102,13 +102,23 @@ fn any_town(seed: Int) -> Election {
   each(understaffed_town(seed), with_declines(busy_town(seed), seed))
 }
 
+fn expect_published_steps(seed: Int, seats: u16) {
+  election = understaffed_town(seed)
+  expect listed(choose_training(election, seats)) == history(election, seats).last()
+}
+
 test "the seats go to exactly the courses that the published steps give" (
   seed: u32,
   seats: FewSeats,
 ) {
-  election = understaffed_town(seed)
-  expect listed(choose_training(election, seats)) == history(election, seats).last()
+  expect_published_steps(seed, seats)
 }
+
+test "of two steps that are as good, the one with fewer courses is taken" {
+  expect_published_steps(each(1182, 1379), 6)
+}
+
+test "the best step is passed over if it leaves too many courses" { expect_published_steps(938, 1) }
 
 // These look only at the answer, and not at how it was found.
 test "the listed skills give the plan shown, which is better, and needs every one" (

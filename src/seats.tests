@@ -1,0 +1,16 @@
+// The worst wait when just these workers are trained. Training b makes the plan worse.
+table minutes_with(trainees: Str) -> Int {
+  "ac" or "a" or "c" => 4
+  "abc" or ""        => 5
+  else               => 6
+}
+
+fn made_up_score(courses: [Enrollment]) -> Score {
+  Score { waits: [minutes_with(courses.map(course => "{course.worker}").join(""))] }
+}
+
+// At first c is needed. Without b the plan is better, and then either a or c would keep it so.
+test "withdrawals start over from the last course, against the plan as it then is" {
+  courses = ["a", "b", "c"].map(id => Enrollment { worker: id, skill: :clerk })
+  expect after_withdrawals(courses, made_up_score(courses), made_up_score) == courses[..1]
+}
