@@ -2,13 +2,15 @@
 
 Shares poll workers, check-in desks and voting booths among precincts by their worst expected wait.
 It meets each precinct's minimums, hands out what's left where it shortens the worst wait, and
-reports the assignments, the waits and where more training would help.
+reports the assignments, the waits and where more training would help. Given a number of training
+seats, it chooses whom to train.
 
 ## The command
 
     stet build
-    tmp/main examples/riverton.json           # a report
-    tmp/main --json examples/riverton.json    # the same plan as JSON, with waits in seconds, by hour
+    tmp/main examples/riverton.json            # a report
+    tmp/main --json examples/riverton.json     # the same plan as JSON, with waits in seconds, by hour
+    tmp/main --seats 8 examples/riverton.json  # whom to train, and the plan once they're trained
 
 The report begins like this, and then lists each precinct's staff and what's spare.
 
@@ -27,6 +29,19 @@ The report begins like this, and then lists each precinct's staff and what's spa
       Campus: train jin as Korean interpreter, toward a minimum
       Harbor: train gil as Spanish interpreter, to cut its worst wait to 30.2 minutes
 
+With `--seats N`, for a whole number from 0 to 65,535, it begins like this. Then comes the report for
+the election with those skills added. The worst wait is `-` if no precinct is open.
+
+    Training seats: 2 of 8 used
+      bea as Spanish interpreter, at Harbor
+      jin as Korean interpreter, at Campus
+      Closed precincts: 0 before, 0 after
+      Unmet minimums: 1 before, 0 after
+      Worst wait in minutes: 40.4 before, 26.6 after
+
+With `--json` too, it prints one object with `courses` and the whole plans `before` and `after`. A
+course is `{"worker":"jin","role":{"interpreter":"Korean"},"precinct":"Campus"}`.
+
 With no file it reads standard input. It exits with 0 when it prints a plan, even one with
 shortfalls, with 2 for bad input, and with 3 if the output was lost.
 
@@ -44,6 +59,9 @@ pub fn closed_precincts(election: Election) -> List<Text> {
   plan.assignments.filter(given => given.waits is none).map(given => "{given.precinct}")
 }
 ```
+
+`polling.choose_training(election, seats)` makes the same choice as `--seats`, and returns a `Seating`
+(src/plan.stet).
 
 `waits.estimate` gives the waits for a setup that you want to try by hand. It needs a desk, a booth
 and a count of interpreters for each of the precinct's languages, and panics otherwise.
@@ -113,6 +131,47 @@ then for a booth and any interpreter. src/waits.stet describes the model.
 A training line says what the trainees could do at that precinct. If you train them and plan again,
 they go to the most urgent request that they can fill, which may be somewhere else.
 
+## How it fills training seats
+
+A course takes one seat, and gives one worker one skill that they lack and haven't declined. It never
+gives a language. Of two plans, the first difference in this order says which is better:
+
+1. Fewer voters at closed precincts, and then fewer closed precincts.
+2. Fewer voters at open precincts whose language has no interpreter there.
+3. Fewer required desks and booths missing at open precincts, added together.
+4. Fewer idle interpreters missing at open precincts.
+5. Shorter waits. These are every group's worst wait in whole minutes, rounded down, or 0 if it's
+   within the target. The longest are compared first, and a shorter list is filled with 0.
+
+So a better plan can have a longer worst wait, if it opens a precinct or meets a minimum.
+
+It begins with no courses, and takes steps until none qualifies.
+
+- A step adds any one course, or all those of one training line in the plan so far. It must give a
+  better plan.
+- Then any chosen course is withdrawn if the plan would be no worse without it. The last in sorted
+  order is tried first, starting over after each withdrawal. The step qualifies if the rest fit the seats.
+- It takes the qualifying step whose plan, before withdrawals, is best. A tie goes to the step with
+  fewer courses, and then to the one whose sorted courses come first. Courses sort by the worker's id
+  and then by the skill, in byte order.
+
+Seats may stay unused, and **the list isn't always the best possible.** For example, two courses that
+only help together are missed unless a training line names both.
+
+Each step plans the whole election again for every course, so twice the county takes about six times
+as long, and one with thousands of precincts is out of reach. These times were measured on four cores,
+for `short_staffed` in test/helpers/county.sh, where half the workers have no skills.
+
+| Precincts | Workers | 1 seat | 10 seats |
+|-:|-:|-:|-:|
+| 40 | 320 | 0.6 s | 3 s |
+| 80 | 640 | 3 s | 19 s |
+| 160 | 1,280 | 20 s | 110 s |
+| 320 | 2,560 | 2 minutes | 10 minutes |
+
+With 40 precincts and 320 workers, the slowest of some 30 other towns took 24 s for ten seats. It has a
+24-hour day and five languages at every precinct. On one core, expect three times as long.
+
 ## What's proved, checked and tested
 
 **Proved.** These say nothing of a call that crashes or never ends.
@@ -122,6 +181,8 @@ they go to the most urgent request that they can fill, which may be somewhere el
   overfills no room. It refuses only what isn't there or wouldn't fit.
 - The tests of whether a worker is trained for a job, and can travel to it, follow the rules above.
   Matching workers to jobs is only tested, and its result is checked on every call.
+- The test of whether a worker could learn a job passes anyone who's qualified for it, and nobody else
+  who declines its skill. That training lines name only those who pass is only tested.
 - The crew that's asked for with a new desk has its clerks, and a supervisor whenever one is due. The
   ledger only opens a station if the latest hiring at that precinct succeeded. That it hired that
   whole crew is checked on every call.
@@ -134,6 +195,9 @@ they go to the most urgent request that they can fill, which may be somewhere el
   target. Who's in each group, the estimate and an extra's urgency are only tested.
 - Precincts are sorted by id, and of two turns, the more urgent goes first, or else the earlier
   precinct. That the planner takes every turn in that order is only tested.
+- No more courses are listed than there are seats. The plans before and after are exactly what
+  `allocate` gives without and with the listed courses. Adding those skills to the workers, and printing
+  the plans, are only tested.
 
 **Checked on every call.** If one of these were broken, the program would stop with no plan. The
 audit shares no function with the planner. For the first four, it's proved that a plan can't pass it
@@ -146,6 +210,12 @@ doesn't judge waits, training or fairness, so a plan that closed every precinct 
 - A precinct has interpreters only for the languages that it lists.
 - The shortfalls are exactly the minimums that aren't met, and none is unsettled when the first extra
   is handed out.
+
+The list of trainees has an audit of its own (src/seat_audit.stet), which an empty list always passes.
+- Nobody is listed twice, or for a skill that they have or declined. It's proved that a list can't pass
+  without keeping this.
+- The plan is better than with no training, and worse without any one course. The audit plans again in
+  full, but it compares plans with the same code as the search. That comparison is only tested.
 
 **Only tested,** mostly on random towns of up to seven precincts. The slow model in
 src/tests/model.tests plans a town from nothing, with a separate matching algorithm. It uses the
@@ -162,6 +232,10 @@ program's own estimate of waits.
   once the plan's booths are added. That includes lines for several languages. No minimum that training
   could have met is left out, nor any one desk or interpreter that it could add to the finished plan to
   cut a worst wait that's above the target. No line takes more training than another for no more gain.
+- Declining courses changes nobody's job, and declining a skill that the worker has changes nothing.
+- The seats go to exactly the courses that the steps above give, by a slow model with its own way of
+  comparing plans (src/tests/seats_model.tests). The order of the input doesn't change who is trained.
+  test/seats.sh checks that ten seats for 40 precincts and 320 workers take under a minute.
 - The waits, which haven't been compared with a real election. They agree to the second with a plain
   version of the same model, and with the formula for a steady line at one station.
 - How near the waits are to a voter-by-voter simulation. On a hundred varied precincts, each is between
