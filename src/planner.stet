@@ -39,6 +39,25 @@ data Refusal { obstacle: Obstacle, trainees: List<Trainee> = [] }
 
 // The election has to be valid and sorted.
 pub fn run(election: Election) -> Plan {
+  // No station opens unless its precinct's hiring has just succeeded.
+  claim before Ledger.grant(_, granted, _) { last Roster.hire(precinct: granted) returned none }
+
+  // Extras come only after the shortfalls are listed, which panics if any minimum is unsettled.
+  claim before Planner.serve(_, stage) {
+    if stage is :extras { Planner.shortfalls returned _ }
+  }
+
+  // No stage begins until the one before it has ended.
+  claim before Planner.serve(_, stage) {
+    match stage {
+      :opening => Planner.serve never called
+      :first_interpreters => Planner.serve(stage: :opening) returned _
+      :other_minimums => Planner.serve(stage: :first_interpreters) returned _
+      :idle_interpreters => Planner.serve(stage: :other_minimums) returned _
+      :extras => Planner.serve(stage: :idle_interpreters) returned _
+    }
+  }
+
   var planner = Planner(election)
   shortfalls = planner.serve_every_stage()
   planner.finish(shortfalls)
@@ -65,25 +84,6 @@ fn Planner.new(election: Election) -> Planner {
 }
 
 fn Planner.serve_every_stage(edit self) -> List<Shortfall> {
-  // No station opens unless its precinct's hiring has just succeeded.
-  claim before Ledger.grant(_, granted, _) { last Roster.hire(precinct: granted) returned none }
-
-  // Extras come only after the shortfalls are listed, which panics if any minimum is unsettled.
-  claim before Planner.serve(_, stage) {
-    if stage is :extras { Planner.shortfalls returned _ }
-  }
-
-  // No stage begins until the one before it has ended.
-  claim before Planner.serve(_, stage) {
-    match stage {
-      :opening => Planner.serve never called
-      :first_interpreters => Planner.serve(stage: :opening) returned _
-      :other_minimums => Planner.serve(stage: :first_interpreters) returned _
-      :idle_interpreters => Planner.serve(stage: :other_minimums) returned _
-      :extras => Planner.serve(stage: :idle_interpreters) returned _
-    }
-  }
-
   @serve(:opening)
   @serve(:first_interpreters)
   @serve(:other_minimums)
