@@ -1,14 +1,15 @@
 # Notes
 
 ## Open questions
-1. Withdrawals "try the last first". Is that the last course in sorted order, or the last one chosen?
-   The program goes by the sorted order, so of two trainees who would do as well, the first id stays.
-2. Is a wait compared with the target before or after it's rounded down to minutes? The program does
-   it before, as it does for extras. So with a target of 300 seconds, a wait of 301 counts as 5, not 0.
+1. Should the reserve be held back even where a precinct would stay closed, or below a minimum? The
+   ticket only says "even where they would shorten a wait", and rule 4 lets no minimum be called
+   impossible that could be met. So the minimums come first, and the plan shows what's left in reserve.
+   With 5 desks, all 5 asked for in reserve and one precinct, it opens, and 4 are held back.
 
 ## Rules that must always hold
 1. Nobody is given two jobs, and no desk or booth is promised to two precincts. So a supervisor who
-   speaks Spanish doesn't also count as the Spanish interpreter.
+   speaks Spanish doesn't also count as the Spanish interpreter. Every desk and booth is counted exactly
+   once: at a precinct, in reserve or as spare.
 2. No desk opens without its staff: two clerks, and a supervisor for every four desks or part of four.
    The office can change both numbers. No precinct holds more clerks or supervisors than that.
 3. Nobody is given a job that they aren't trained for or can't travel to, and no room is overfilled.
@@ -42,6 +43,8 @@
 14. No seat is wasted: leaving out any one listed course gives a worse plan. Nobody is listed twice,
     and there are no more courses than seats. A course gives one skill, and never a language.
 15. The order of the input never changes who is trained.
+16. The reserve is never used just to shorten a wait, and neither a training line nor a seat counts on it
+    for that. It isn't spare. Less is held back than was asked for only if the minimums took the rest.
 
 ## Other rules that a user would notice
 - A precinct that can't open gets nothing at all, and each of its minimums is reported with the reason
@@ -73,11 +76,16 @@
   that only open precincts count: fewer voters with no interpreter for their language, fewer required
   desks and booths missing, fewer idle interpreters missing, and last, shorter waits. Those are every
   group's worst wait in whole minutes, rounded down, or 0 within the target, compared from the longest.
+  A wait is compared with the target in seconds, before it's rounded down.
 - Seats are filled in steps. A step adds one course, or those of one training line in the plan so far,
   and must give a better plan. Then each course that the plan is no worse without is withdrawn, the last
-  first, starting over each time. Of the steps that then fit the seats, the one whose plan was best
-  before withdrawals is taken. A tie goes to fewer courses, and then to the first by worker's id and
-  skill, in byte order. Seats may stay unused.
+  in sorted order first, starting over each time. Of the steps that then fit the seats, the one whose plan
+  was best before withdrawals is taken. A tie goes to fewer courses, and then to the first by worker's id
+  and skill, in byte order. Seats may stay unused.
+- A training line or a seat may count on the reserve to open a precinct or meet a minimum. So the plan
+  after training may hold back less than the plan before.
+- A reserve of more desks or booths than the election has is refused. If it's both, the message names
+  the desks. A `reserve` of `null` is the same as none.
 - A refusal gives one reason, which was true when the request was made: floor space, then desks, then
   booths, and then a role that more people were needed for. There may have been others too.
 - "Short of" names whatever was refused to any group there, even one that doesn't have the worst wait.
