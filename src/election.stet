@@ -51,6 +51,9 @@ pub data Worker is Json {
   declines: List<Skill> = [],  // The skills that they won't be trained in.
 }
 
+// Equipment that's kept at the warehouse, to replace what breaks.
+pub data Reserve is Json { desks: u32 = 0, booths: u32 = 0 }
+
 pub data Election is Json {
   desks: u32,
   booths: u32,

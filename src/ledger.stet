@@ -1,5 +1,5 @@
 // Keeps track of what each precinct has been given, and of the equipment that's left.
-import ./election { Election, Rules }
+import ./election { Election, Reserve, Rules }
 import ./setup { Line, Setup }
 
 pub type Shortage = room | desks | booths
@@ -13,10 +13,11 @@ pub type Ledger {
   pub readonly setups: List<Setup>,
   pub readonly spare_desks: Size,
   pub readonly spare_booths: Size,
+  pub readonly reserve: Reserve = Reserve {},
 }
-  // Each desk and booth is either at one precinct or spare.
-  claim @setups.sum(setup => setup.desks) + @spare_desks == @owned_desks
-  claim @setups.sum(setup => setup.booths) + @spare_booths == @owned_booths
+  // Each desk and booth is at one precinct, in reserve or spare.
+  claim @setups.sum(setup => setup.desks) + @reserve.desks + @spare_desks == @owned_desks
+  claim @setups.sum(setup => setup.booths) + @reserve.booths + @spare_booths == @owned_booths
 
   // No room is overfilled.
   claim @rooms_m2.size == @setups.size
@@ -29,7 +30,7 @@ spec fn floor_m2(setup: Setup, rules: Rules) -> Int {
 pub fn Ledger.new(election: Election) -> Ledger {
   claim result.owned_desks == election.desks and result.owned_booths == election.booths
   claim result.rooms_m2 == election.precincts.map(precinct => precinct.room_m2)
-  claim result.rules == election.rules
+  claim result.rules == election.rules and result.reserve == Reserve {}
 
   Ledger {
     rules: election.rules,
@@ -45,15 +46,17 @@ pub fn Ledger.new(election: Election) -> Ledger {
 // Returns what keeps the precinct from having one more station for each of these lines, if
 // anything.
 pub fn Ledger.shortage(self, precinct: Size, lines: [Line]) -> Shortage? {
-  // Nothing is refused that's there and would fit, and the reason that's given is true.
+  // Nothing is refused that's spare and would fit, and the reason that's given is true.
   spec added_m2 =
     lines.count_of(:check_in) * @rules.desk_m2 + lines.count_of(:voting) * @rules.booth_m2
   spec fits = floor_m2(@setups[precinct], @rules) + added_m2 <= @rooms_m2[precinct]
+  spec taken_desks = @setups.sum(setup => setup.desks) + @reserve.desks
+  spec taken_booths = @setups.sum(setup => setup.booths) + @reserve.booths
 
   claim match result {
     some(:room) => not fits
-    some(:desks) => @setups.sum(setup => setup.desks) + lines.count_of(:check_in) > @owned_desks
-    some(:booths) => @setups.sum(setup => setup.booths) + lines.count_of(:voting) > @owned_booths
+    some(:desks) => taken_desks + lines.count_of(:check_in) > @owned_desks
+    some(:booths) => taken_booths + lines.count_of(:voting) > @owned_booths
     none => fits
   }
 
@@ -73,9 +76,27 @@ pub fn Ledger.grant(edit self, precinct: Size, lines: [Line]) {
   // Nothing changes but this precinct's setup and the spares.
   claim @setups == (old @setups).with_item_at(precinct, (old @setups)[precinct].extended(lines))
   claim @owned_desks == old @owned_desks and @owned_booths == old @owned_booths
-  claim @rooms_m2 == old @rooms_m2 and @rules == old @rules
+  claim @rooms_m2 == old @rooms_m2 and @rules == old @rules and @reserve == old @reserve
 
   @spare_desks -= lines.count(line => line is :check_in)
   @spare_booths -= lines.count(line => line is :voting)
   @setups[precinct] = @setups[precinct].extended(lines)
+}
+
+// Moves spares into the reserve: as many as are wanted, or all that are left.
+pub fn Ledger.hold_back(edit self, wanted: Reserve) {
+  claim @reserve.desks == old @reserve.desks + min(Int(wanted.desks), old @spare_desks)
+  claim @reserve.booths == old @reserve.booths + min(Int(wanted.booths), old @spare_booths)
+
+  // Nothing is taken from a precinct.
+  claim @setups == old @setups
+  claim @owned_desks == old @owned_desks and @owned_booths == old @owned_booths
+  claim @rooms_m2 == old @rooms_m2 and @rules == old @rules
+
+  desks = min(Int(wanted.desks), @spare_desks)
+  booths = min(Int(wanted.booths), @spare_booths)
+  @spare_desks -= desks
+  @spare_booths -= booths
+  @reserve.desks += u32(desks)
+  @reserve.booths += u32(booths)
 }

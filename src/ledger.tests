@@ -16,3 +16,20 @@ test "a room can be filled exactly, and no further" {
   expect ledger.shortage(0, [:check_in]) == :room
   expect ledger.shortage(0, [:voting]) is none
 }
+
+test "what's held back isn't spare, and can't be granted" {
+  var ledger = Ledger(election_of([precinct("Elm", 10)], [], 2, 5))
+  ledger.hold_back(Reserve { desks: 2, booths: 4 })
+  expect ledger.spare_desks == 0 and ledger.spare_booths == 1
+  expect ledger.shortage(0, [:check_in]) == :desks
+  expect ledger.shortage(0, [:voting]) is none
+  expect ledger.shortage(0, [:voting, :voting]) == :booths
+}
+
+test "what's been granted can't be held back" {
+  var ledger = Ledger(election_of([precinct("Elm", 10)], [], 2, 5))
+  ledger.grant(0, [:check_in, :voting])
+  ledger.hold_back(Reserve { desks: 2, booths: 3 })
+  expect ledger.reserve == Reserve { desks: 1, booths: 3 }
+  expect ledger.spare_desks == 0 and ledger.spare_booths == 1
+}
