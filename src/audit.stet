@@ -1,7 +1,7 @@
 // Checks a finished plan against the election as it was given. It reads only what the caller will
 // see, and shares no function with the planner, so that one slip can't get past both.
 import unicode
-import ./election { Election, Name, Place, Precinct, Rules, Worker }
+import ./election { Election, Name, Place, Precinct, Reserve, Rules, Worker }
 import ./plan { Assignment, Need, Plan }
 import ./promises
 import ./roles { Role }
@@ -41,10 +41,10 @@ pub fn fault(election: Election, plan: Plan) -> Fault? {
     return :worker_not_listed_once
   }
 
-  if plan.assignments.sum(given => given.desks) + plan.spare_desks != election.desks
-      or plan.assignments.sum(given => given.booths) + plan.spare_booths != election.booths {
-    return :equipment_miscounted
-  }
+  held = plan.reserve else Reserve {}
+  desks = plan.assignments.sum(given => given.desks) + held.desks + plan.spare_desks
+  booths = plan.assignments.sum(given => given.booths) + held.booths + plan.spare_booths
+  if desks != election.desks or booths != election.booths { return :equipment_miscounted }
 
   precincts = Map.of(election.precincts, precinct => (precinct.id, precinct))
   workers = Directory(election.workers)

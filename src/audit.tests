@@ -34,6 +34,9 @@ test "a precinct or a worker that's lost or listed twice is caught" {
 test "equipment that isn't there, or doesn't fit, is caught" {
   expect fault_in_plan((edit plan) => plan.spare_desks += 1) == :equipment_miscounted
   expect fault_in_plan((edit plan) => plan.assignments[0].booths += 1) == :equipment_miscounted
+  expect fault_in_plan(
+    (edit plan) => plan.reserve = each(Reserve { desks: 1 }, Reserve { booths: 1 })
+  ) == :equipment_miscounted
   expect fault_in_town((edit election) => election.precincts[1].room_m2 = 8) == :room_overfilled
 }
 

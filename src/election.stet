@@ -60,6 +60,7 @@ pub data Election is Json {
   precincts: List<Precinct>,
   workers: List<Worker>,
   rules: Rules = Rules {},
+  reserve: Reserve? = none,  // This comes out of `desks` and `booths`.
 }
 
 pub type Problem =
@@ -67,6 +68,8 @@ pub type Problem =
   | repeated_worker(Text)
   | repeated_language(precinct: Text, language: Text)
   | too_many_need_interpreters(precinct: Text)
+  | too_many_desks_in_reserve
+  | too_many_booths_in_reserve
 
 pub Problem is Shown {
   fn text(self) -> Text {
@@ -76,6 +79,8 @@ pub Problem is Shown {
       :repeated_language(id, language) => "precinct {id} lists {language} twice"
       :too_many_need_interpreters(id) =>
         "more voters need an interpreter at precinct {id} than are expected to arrive"
+      :too_many_desks_in_reserve => "the reserve has more desks than the election has"
+      :too_many_booths_in_reserve => "the reserve has more booths than the election has"
     }
   }
 }
@@ -100,6 +105,11 @@ pub fn Election.validate(self) fails Problem {
     if precinct.languages.sum(need => Int(need.voters)) > precinct.voters() {
       fail :too_many_need_interpreters(precinct.id)
     }
+  }
+
+  if @reserve is some(reserve) {
+    if reserve.desks > @desks { fail :too_many_desks_in_reserve }
+    if reserve.booths > @booths { fail :too_many_booths_in_reserve }
   }
 }
 

@@ -1,6 +1,6 @@
 // What the library reports.
 import json { Json }
-import ./election { Name }
+import ./election { Name, Reserve }
 import ./roles { Role }
 import ./waits { Seconds, Waits }
 
@@ -49,6 +49,10 @@ pub data Plan is Json {
   spare_workers: List<Name>,
   spare_desks: Size,
   spare_booths: Size,
+
+  // What's held back, if the election has a reserve. It's less than that if the minimums needed
+  // some.
+  reserve: Reserve?,
 }
 
 // Someone to train, and the job that they then have.

@@ -1,5 +1,5 @@
 // Hands out stations one request at a time, the most urgent first.
-import ./election { Election, Name }
+import ./election { Election, Name, Reserve }
 import ./ledger { Ledger }
 import ./plan { Assignment, Course, Interpreters, Need, Obstacle, Plan, Shortfall }
 import ./requests { Request, Stage, Turn, goes_before, lines_of }
@@ -89,6 +89,9 @@ fn Planner.serve_every_stage(edit self) -> List<Shortfall> {
   @serve(:other_minimums)
   @serve(:idle_interpreters)
   shortfalls = @shortfalls()
+
+  // The reserve comes before any extra, but never costs a precinct a minimum.
+  @ledger.hold_back(@election.reserve else Reserve {})
   @serve(:extras)
   shortfalls
 }
@@ -248,6 +251,7 @@ fn Planner.finish(self, take shortfalls: List<Shortfall>) -> Plan {
     spare_workers,
     spare_desks: @ledger.spare_desks,
     spare_booths: @ledger.spare_booths,
+    reserve: @election.reserve.map(_ => @ledger.reserve),
   }
 }
 

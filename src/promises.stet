@@ -1,13 +1,17 @@
 // The rules that a plan has to keep, as terms for claims. They're written from NOTES.md, and call
 // none of the code that they judge.
 import unicode
-import ./election { Election, Name, Place, Precinct, Rules, Skill, Worker }
+import ./election { Election, Name, Place, Precinct, Reserve, Rules, Skill, Worker }
 import ./plan { Assignment, Plan, Seat }
 import ./roles { Role }
 
-// No id or language is repeated, however it's typed, and everyone who needs an interpreter arrives.
+// No id or language is repeated, however it's typed, everyone who needs an interpreter arrives, and
+// the election has the equipment for its reserve.
 pub spec fn is_consistent(election: Election) -> Bool {
-  are_different(election.precincts.map(precinct => precinct.id))
+  asked = election.reserve else Reserve {}
+  asked.desks <= election.desks
+    and asked.booths <= election.booths
+    and are_different(election.precincts.map(precinct => precinct.id))
     and are_different(election.workers.map(worker => worker.id))
     and every precinct in election.precincts { has_consistent_languages(precinct) }
 }
@@ -53,8 +57,10 @@ pub spec fn lists_precincts_once(election: Election, plan: Plan) -> Bool {
 }
 
 pub spec fn uses_equipment_once(election: Election, plan: Plan) -> Bool {
-  plan.assignments.sum(given => given.desks) + plan.spare_desks == election.desks
-    and plan.assignments.sum(given => given.booths) + plan.spare_booths == election.booths
+  held = plan.reserve else Reserve {}
+  plan.assignments.sum(given => given.desks) + held.desks + plan.spare_desks == election.desks
+    and plan.assignments.sum(given => given.booths) + held.booths + plan.spare_booths
+      == election.booths
 }
 
 // Every desk has its clerks and a supervisor, and nobody could be spared.

@@ -1,0 +1,122 @@
+// The cases from the ticket that added the reserve, and those where a minimum needs it.
+import json
+import ../election { Election, Precinct, Reserve, Worker }
+import ../plan { Assignment, Plan, Seat, Shortfall }
+import ../polling { allocate, choose_training }
+import ../samples { crew, election_of, precinct, worker }
+
+const riverton_json: [u8] = embed "../../examples/riverton.json"
+
+fn site(id: Str) -> Precinct {
+  Precinct { ..precinct(id, 0), arrivals: List.filled(10, 100), contests: 12, room_m2: 200 }
+}
+
+fn town(precincts: [Precinct], workers: [Worker], reserve: Reserve?) -> Election {
+  Election { ..election_of(precincts, workers, desks: 5, booths: 30), reserve }
+}
+
+fn elm(reserve: Reserve?) -> Election { town([site("Elm")], crew(1, 4), reserve) }
+
+fn ann_and_bob() -> List<Worker> { [worker("ann", []), worker("bob", [])] }
+
+// Each precinct's desks and booths.
+fn equipment(plan: Plan) -> List<(Int, Int)> {
+  plan.assignments.map(given => (given.desks, given.booths))
+}
+
+fn spares(plan: Plan) -> (Int, Int) { (plan.spare_desks, plan.spare_booths) }
+
+fn worst_minutes(given: Assignment) -> Text {
+  waits = given.waits else panic("the precinct is open")
+  (F64(waits.worst) / 60.0).to_fixed(1)
+}
+
+test "Riverton's reserve takes its spare desks, and booths from three precincts" {
+  reserve = Reserve { desks: 2, booths: 4 }
+  plan = allocate(Election { ..json.decode<Election>(riverton_json), reserve })
+  expect equipment(plan) == [(3, 12), (4, 30), (3, 10), (1, 4), (1, 2)]
+  expect plan.assignments.map(worst_minutes) == ["15.0", "26.6", "40.4", "12.8", "2.2"]
+  expect spares(plan) == (0, 0) and plan.reserve == reserve
+}
+
+test "a reserve that nobody could use only comes out of the spares" {
+  plain = allocate(elm(none))
+  expect equipment(plain) == [(2, 21)] and spares(plain) == (3, 9) and plain.reserve is none
+  expect allocate(elm(Reserve {})) == Plan { ..plain, reserve: Reserve {} }
+  reserve = Reserve { desks: 1, booths: 5 }
+  expect allocate(elm(reserve)) == Plan { ..plain, spare_desks: 2, spare_booths: 4, reserve }
+}
+
+test "booths are held back though they'd shorten a wait" {
+  plan = allocate(elm(Reserve { booths: 23 }))
+  expect equipment(plan) == [(2, 7)] and worst_minutes(plan.assignments[0]) == "13.4"
+  expect plan.assignments[0].held_back_by == [:booths, :staff(:clerk)]
+  expect spares(plan) == (3, 0) and plan.reserve == Reserve { booths: 23 }
+}
+
+test "desks are held back though they'd shorten a wait" {
+  plan = allocate(elm(Reserve { desks: 4 }))
+  expect equipment(plan) == [(1, 17)] and worst_minutes(plan.assignments[0]) == "406.8"
+  expect plan.assignments[0].held_back_by == [:desks]
+  expect spares(plan) == (0, 13) and plan.reserve == Reserve { desks: 4 }
+  expect plan.spare_workers.size == 2
+}
+
+test "the first id gets the odd booth that the reserve leaves" {
+  plan = allocate(town([site("Elm"), site("Ash")], crew(2, 8), Reserve { booths: 15 }))
+  expect plan.assignments.map(given => given.precinct) == ["Ash", "Elm"]
+  expect equipment(plan) == [(2, 8), (2, 7)]
+  expect plan.assignments.map(worst_minutes) == ["5.0", "13.4"]
+}
+
+test "clerks are trained for an extra desk only if it isn't in reserve" {
+  workers = crew(1, 2) + ann_and_bob()
+  three = choose_training(town([site("Elm")], workers, Reserve { desks: 3 }), 2)
+  expect three.courses
+    == ["ann", "bob"].map(id => Seat { worker: id, role: :clerk, precinct: "Elm" })
+  expect worst_minutes(three.before.assignments[0]) == "406.8"
+  expect worst_minutes(three.after.assignments[0]) == "2.6"
+  expect [three.before, three.after].all(plan => plan.reserve == Reserve { desks: 3 })
+
+  four = choose_training(town([site("Elm")], workers, Reserve { desks: 4 }), 2)
+  expect four.courses.is_empty() and four.after == four.before and four.before.training.is_empty()
+}
+
+test "a reserve of more than the election has is refused" {
+  expect allocate(elm(Reserve { desks: 6 })) fails :too_many_desks_in_reserve
+  expect allocate(elm(Reserve { booths: 31 })) fails :too_many_booths_in_reserve
+  expect choose_training(
+    elm(Reserve { desks: 6, booths: 31 }),
+    each(0, 1),
+  ) fails :too_many_desks_in_reserve
+}
+
+test "a precinct opens even if everything was asked for in reserve" {
+  plan = allocate(elm(Reserve { desks: 5, booths: 30 }))
+  expect equipment(plan) == [(1, 1)] and plan.shortfalls.is_empty()
+  expect spares(plan) == (0, 0) and plan.reserve == Reserve { desks: 4, booths: 29 }
+}
+
+test "higher minimums take what they need from the reserve, and no more" {
+  required = Precinct { ..site("Elm"), min_desks: 2, min_booths: 6 }
+  plan = allocate(town([required], crew(1, 8), Reserve { desks: 4, booths: 26 }))
+  expect equipment(plan) == [(2, 6)] and plan.shortfalls.is_empty()
+  expect spares(plan) == (0, 0) and plan.reserve == Reserve { desks: 3, booths: 24 }
+}
+
+test "a minimum is only short of desks once the reserve has none" {
+  required = Precinct { ..site("Elm"), min_desks: 6 }
+  plan = allocate(town([required], crew(2, 12), Reserve { desks: 2, booths: 3 }))
+  expect plan.shortfalls
+    == [Shortfall { precinct: "Elm", need: :desks, missing: 1, obstacle: :desks }]
+  expect plan.reserve == Reserve { booths: 3 }
+}
+
+test "training may count on the reserve to open a precinct" {
+  election = town([site("Elm")], crew(1, 0) + ann_and_bob(), Reserve { desks: 5 })
+  seating = choose_training(election, 2)
+  expect seating.before.shortfalls.map(short => short.obstacle) == [:staff(:clerk), :staff(:clerk)]
+  expect seating.before.training.map(line => line.gain) == [:opens]
+  expect seating.before.reserve == Reserve { desks: 5 }
+  expect seating.after.shortfalls.is_empty() and seating.after.reserve == Reserve { desks: 4 }
+}
