@@ -122,3 +122,72 @@ test "bad input is refused with its reason" with scenarios {
       == refusal(`"workers[1]": line 6: max_travel isn't allowed here. Did you mean max_travel_m?`)
   })
 }
+
+// One busy precinct. `fields` is more of the election's JSON, with a comma after each field.
+fn elm_with(fields: Str) -> Text {
+  """
+    \{{fields} "desks": 5, "booths": 30,
+     "precincts": [
+      \{"id": "Elm", "place": \{"x": 0, "y": 0}, "contests": 12, "room_m2": 200,
+       "arrivals": [100, 100, 100, 100, 100, 100, 100, 100, 100, 100]}],
+     "workers": [
+      \{"id": "s0", "home": \{"x": 0, "y": 0}, "skills": ["supervisor"]},
+      \{"id": "c0", "home": \{"x": 0, "y": 0}, "skills": ["clerk"]},
+      \{"id": "c1", "home": \{"x": 0, "y": 0}, "skills": ["clerk"]},
+      \{"id": "c2", "home": \{"x": 0, "y": 0}, "skills": ["clerk"]},
+      \{"id": "c3", "home": \{"x": 0, "y": 0}, "skills": ["clerk"]}]}
+    """
+}
+
+fn elm_reserving(reserve: Str) -> Text { elm_with("\"reserve\": {reserve},") }
+
+fn spare_section(election: Str) -> List<Text> {
+  sections = run_command("", input: election).stdout.split_text("\n\n").map(part => "{part}")
+  spare = sections.first_where(part => part.starts_with("Spare\n")) else panic("it's always there")
+  spare.lines()[1..].map(line => "{line.trim()}")
+}
+
+test "the Spare section says what's held back, if the election has a reserve" with scenarios {
+  with_tool(() => {
+    expect spare_section(elm_with("")) == ["3 desks and 9 booths"]
+    expect spare_section(elm_reserving("null")) == ["3 desks and 9 booths"]
+    expect spare_section(elm_reserving(`{}`))
+      == ["3 desks and 9 booths", "in reserve: 0 desks and 0 booths"]
+    expect spare_section(elm_reserving(`{"desks": 1, "booths": 5}`))
+      == ["2 desks and 4 booths", "in reserve: 1 desk and 5 booths"]
+    expect spare_section(elm_reserving(`{"desks": 4}`))
+      == ["0 desks and 13 booths", "in reserve: 4 desks and 0 booths", "workers: c2, c3"]
+    expect spare_section(elm_reserving(`{"desks": 5, "booths": 30}`))
+      == ["0 desks and 0 booths", "in reserve: 4 desks and 29 booths", "workers: c2, c3"]
+    reserving = riverton.utf8_lossy()
+      .replace(`"booths": 62,`, `"booths": 62, "reserve": {"desks": 2, "booths": 4},`)
+    expect spare_section(reserving) == ["0 desks and 0 booths", "in reserve: 2 desks and 4 booths"]
+  })
+}
+
+test "each plan's JSON ends with the reserve, if the election has one" with scenarios {
+  with_tool(() => {
+    election = elm_reserving(`{"booths": 23}`)
+    plan = run_command("--json", input: election).stdout.trim()
+    expect plan.ends_with(`"spare_desks":3,"spare_booths":0,"reserve":{"desks":0,"booths":23}}`)
+    expect run_command("--json --seats 0", input: election).stdout
+      == "\{\"courses\":[],\"before\":{plan},\"after\":{plan}}\n"
+    expect run_command("--json", input: elm_with("")).stdout
+      .trim()
+      .ends_with(`"spare_desks":3,"spare_booths":9}`)
+  })
+}
+
+test "a bad reserve is refused with its reason" with scenarios {
+  with_tool(() => {
+    (reserve, reason) = each(
+      (`{"desks": 6}`, "the reserve has more desks than the election has"),
+      (`{"booths": 31}`, "the reserve has more booths than the election has"),
+      (`{"booths": -1}`, `"reserve.booths": must be 0 to 4294967295`),
+      (`{"desks": 1.5}`, `"reserve.desks": must be a whole number`),
+      (`{"clerks": 1}`, `"reserve": line 1: the name at column 14 isn't allowed here`),
+    )
+
+    expect run_command(each("", "--seats 1"), input: elm_reserving(reserve)) == refusal(reason)
+  })
+}

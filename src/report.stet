@@ -106,9 +106,17 @@ fn staff_lines(given: Assignment) -> List<Text> {
 }
 
 fn spare_lines(plan: Plan) -> List<Text> {
-  equipment = "{counted(:desks, plan.spare_desks)} and {counted(:booths, plan.spare_booths)}"
-  if plan.spare_workers.is_empty() { return [equipment] }
-  [equipment, "workers: {plan.spare_workers.join(", ")}"]
+  var lines: List<Text> = [equipment(plan.spare_desks, plan.spare_booths)]
+  if plan.reserve is some(held) {
+    lines.push("in reserve: {equipment(held.desks, held.booths)}")
+  }
+
+  if not plan.spare_workers.is_empty() { lines.push("workers: {plan.spare_workers.join(", ")}") }
+  lines
+}
+
+fn equipment(desks: Size, booths: Size) -> Text {
+  "{counted(:desks, desks)} and {counted(:booths, booths)}"
 }
 
 fn counted(need: Need, count: Size) -> Text {
