@@ -1,7 +1,7 @@
 // Builds the small elections that the tests share.
 import graph
 import random
-import ./election { Election, LanguageNeed, Name, Place, Precinct, Rules, Skill, Worker }
+import ./election { Election, LanguageNeed, Name, Place, Precinct, Reserve, Rules, Skill, Worker }
 import ./roles { Role }
 import ./roster { Job }
 
@@ -46,6 +46,15 @@ pub fn with_declines(town: Election, seed: Int) -> Election {
   var reluctant = copy town, rng = random.new(seed + 1)
   for edit person in reluctant.workers { person.declines = Skill.all.filter(_ => rng.chance(0.3)) }
   reluctant
+}
+
+// The same town, with anything from none to all of its equipment asked for in reserve. Less is
+// likelier, so that there are often extras too.
+pub fn with_reserve(town: Election, seed: Int) -> Election {
+  var rng = random.new(seed + 2)
+  desks = rng.between(0, rng.between(0, town.desks))
+  booths = rng.between(0, rng.between(0, town.booths))
+  Election { ..town, reserve: Reserve { desks: u32(desks), booths: u32(booths) } }
 }
 
 // The same town, once everyone has taken every course that they're willing to.

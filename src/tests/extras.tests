@@ -1,7 +1,9 @@
 import ../election { Election, LanguageNeed, Precinct, Rules }
 import ../plan { Assignment }
 import ../polling { allocate }
-import ../samples { crew, election_of, precinct, random_election, spanish, varied_town, worker }
+import ../samples {
+  crew, election_of, precinct, random_election, spanish, varied_town, with_reserve, worker,
+}
 import ../setup { Line, Setup }
 import ../waits
 import ./model { group_waits, is_possible, setup_of, staffed_lines }
@@ -119,7 +121,7 @@ fn random_town(seed: Int) -> Election {
 }
 
 test "nothing is left spare that could shorten any group's wait above the target" (seed: u32) {
-  election = random_town(seed)
+  election = each(random_town(seed), with_reserve(random_town(seed), seed))
   setups = allocate(election).assignments.map(setup_of)
   for at, site in election.precincts {
     if not setups[at].is_open() { continue }
@@ -137,6 +139,11 @@ test "nothing is left spare that could shorten any group's wait above the target
 }
 
 test "each extra goes to the worst wait that it can shorten, of any group anywhere" (seed: u32) {
-  election = each(random_town(seed), varied_town(seed))
+  election = each(
+    random_town(seed),
+    varied_town(seed),
+    with_reserve(random_town(seed), seed),
+    with_reserve(varied_town(seed), seed),
+  )
   expect allocate(election).assignments.map(setup_of) == model.run(election).setups
 }

@@ -5,7 +5,7 @@ import ../roles { Role }
 import ../roster { Job }
 import ../samples {
   blanket_town, can_all_be_filled, crew, election_of, precinct, random_election, spanish, unfilled,
-  varied_town, worker,
+  varied_town, with_reserve, worker,
 }
 import ../setup { Line }
 import ./model { Refusal, is_for_nobody, setup_of }
@@ -186,8 +186,8 @@ fn explains(obstacle: Obstacle, refusal: Refusal, election: Election) -> Bool {
   Refusal { precinct, wanted, .. } = refusal
   match obstacle {
     :room => not model.fits(election.precincts[precinct], wanted[precinct], election.rules)
-    :desks => wanted.sum(setup => setup.desks) > election.desks
-    :booths => wanted.sum(setup => setup.booths) > election.booths
+    :desks => not model.has_desks_for(election, wanted)
+    :booths => not model.has_booths_for(election, wanted)
     :staff(role) => {
       // Enough such people would have left fewer jobs unfilled.
       jobs = model.jobs_for(election, wanted)
@@ -228,7 +228,8 @@ test "a desk that lacks a supervisor isn't put down to an earlier shortage of cl
 }
 
 test "a precinct is short of something if it was refused, and only of what ran out" (seed: u32) {
-  election = each(random_election(seed), varied_town(seed))
+  election =
+    each(random_election(seed), varied_town(seed), with_reserve(random_election(seed), seed))
   refusals = model.run(election).refusals
   for at, given in allocate(election).assignments {
     own = refusals.filter(refusal => refusal.precinct == at)

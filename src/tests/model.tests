@@ -45,11 +45,24 @@ pub fn fits(site: Precinct, setup: Setup, rules: Rules) -> Bool {
   setup.desks * rules.desk_m2 + setup.booths * rules.booth_m2 <= site.room_m2
 }
 
+// The reserve is out of reach as soon as any precinct has more than its minimum.
+pub fn has_desks_for(election: Election, setups: [Setup]) -> Bool {
+  has_extra = any at, setup in setups { setup.desks > election.precincts[at].min_desks }
+  held = if has_extra { election.reserve?.desks else 0 } else { 0 }
+  setups.sum(setup => setup.desks) + held <= election.desks
+}
+
+pub fn has_booths_for(election: Election, setups: [Setup]) -> Bool {
+  has_extra = any at, setup in setups { setup.booths > election.precincts[at].min_booths }
+  held = if has_extra { election.reserve?.booths else 0 } else { 0 }
+  setups.sum(setup => setup.booths) + held <= election.booths
+}
+
 // Whether every precinct could have its setup at once, worked out from the rules alone.
 pub fn is_possible(election: Election, setups: [Setup]) -> Bool {
   (every at, setup in setups { fits(election.precincts[at], setup, election.rules) })
-    and setups.sum(setup => setup.desks) <= election.desks
-    and setups.sum(setup => setup.booths) <= election.booths
+    and has_desks_for(election, setups)
+    and has_booths_for(election, setups)
     and can_all_be_filled(election, jobs_for(election, setups))
 }
 

@@ -1,9 +1,12 @@
-// The cases from the ticket that added the reserve, and those where a minimum needs it.
+// The cases from the ticket that added the reserve, those where a minimum needs it, and random
+// towns.
 import json
 import ../election { Election, Precinct, Reserve, Worker }
 import ../plan { Assignment, Plan, Seat, Shortfall }
 import ../polling { allocate, choose_training }
-import ../samples { crew, election_of, precinct, worker }
+import ../samples {
+  crew, election_of, precinct, random_election, varied_town, with_reserve, worker, busy_town,
+}
 
 const riverton_json: [u8] = embed "../../examples/riverton.json"
 
@@ -119,4 +122,52 @@ test "training may count on the reserve to open a precinct" {
   expect seating.before.training.map(line => line.gain) == [:opens]
   expect seating.before.reserve == Reserve { desks: 5 }
   expect seating.after.shortfalls.is_empty() and seating.after.reserve == Reserve { desks: 4 }
+}
+
+fn any_town(seed: Int) -> Election {
+  with_reserve(each(random_election(seed), varied_town(seed), busy_town(seed)), seed)
+}
+
+// The town as it would be if it didn't own its reserve.
+fn without_owning_reserve(election: Election) -> Election {
+  Reserve { desks, booths } = election.reserve else panic("the town has a reserve")
+  Election {
+    ..election,
+    desks: election.desks - desks,
+    booths: election.booths - booths,
+    reserve: none,
+  }
+}
+
+fn lacks_equipment(plan: Plan) -> Bool {
+  plan.shortfalls.any(short => short.obstacle is :desks | :booths)
+}
+
+test "if the rest covers the minimums, it's shared out as if there were nothing more" (seed: u32) {
+  election = any_town(seed)
+  poorer = allocate(without_owning_reserve(election))
+  if not lacks_equipment(poorer) {
+    expect allocate(election) == Plan { ..poorer, reserve: election.reserve }
+  }
+}
+
+test "a reserve never changes which minimums are met, or why one isn't" (seed: u32) {
+  election = any_town(seed)
+  expect allocate(election).shortfalls
+    == allocate(Election { ..election, reserve: none }).shortfalls
+}
+
+test "in the random towns, a reserve often costs extras, and often gives way to a minimum" {
+  var costs_extras = 0, gives_way = 0
+  for seed in 0..100 {
+    election = with_reserve(random_election(seed), seed)
+    plan = allocate(election)
+    if plan.reserve != election.reserve {
+      gives_way += 1
+    } else if equipment(plan) != equipment(allocate(random_election(seed))) {
+      costs_extras += 1
+    }
+  }
+
+  expect costs_extras >= 10 and gives_way >= 10
 }

@@ -3,7 +3,7 @@
 import ../election { Election, Skill }
 import ../plan { Plan, Seating }
 import ../polling { allocate, choose_training }
-import ../samples { busy_town, shuffled, understaffed_town, with_declines }
+import ../samples { busy_town, shuffled, understaffed_town, with_declines, with_reserve }
 import ./model
 
 // A worker's id and the name of a skill, so these sort as courses do.
@@ -98,8 +98,14 @@ fn listed(seating: Seating) -> List<Pair> {
 
 type FewSeats = u16 where it <= 6
 
+// Desks are scarce here, so that the reserve decides whether there's one for trainees to staff.
+fn reserving_town(seed: Int) -> Election {
+  town = understaffed_town(seed)
+  with_reserve(Election { ..town, desks: u32(2 * town.precincts.size) }, seed)
+}
+
 fn any_town(seed: Int) -> Election {
-  each(understaffed_town(seed), with_declines(busy_town(seed), seed))
+  each(understaffed_town(seed), with_declines(busy_town(seed), seed), reserving_town(seed))
 }
 
 fn expect_published_steps(seed: Int, seats: u16) {
@@ -112,6 +118,11 @@ test "the seats go to exactly the courses that the published steps give" (
   seats: FewSeats,
 ) {
   expect_published_steps(seed, seats)
+}
+
+test "with a reserve, the seats still go by the published steps" (seed: u32, seats: FewSeats) {
+  election = reserving_town(seed)
+  expect listed(choose_training(election, seats)) == history(election, seats).last()
 }
 
 test "of two steps that are as good, the one with fewer courses is taken" {

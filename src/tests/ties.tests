@@ -4,11 +4,17 @@ import ../plan { Assignment }
 import ../polling { allocate }
 import ../samples {
   blanket_town, crew, election_of, precinct, random_election, shuffled, spanish, varied_town,
+  with_reserve,
 }
 import ./model { is_possible, setup_of }
 
 fn any_town(seed: Int) -> Election {
-  each(random_election(seed), varied_town(seed), blanket_town(seed))
+  each(
+    random_election(seed),
+    varied_town(seed),
+    blanket_town(seed),
+    with_reserve(varied_town(seed), seed),
+  )
 }
 
 test "the order of the input changes nothing" (seed: u32) {

@@ -4,7 +4,7 @@ import ../polling { allocate }
 import ../roles { Role }
 import ../samples {
   all_trained, blanket_town, busy_town, crew, election_of, multilingual_town, precinct,
-  random_election, spanish, varied_town, with_declines, worker,
+  random_election, spanish, varied_town, with_declines, with_reserve, worker,
 }
 import ../setup { Line, Setup }
 import ../waits
@@ -160,6 +160,8 @@ fn any_town(seed: Int) -> Election {
     busy_town(seed),
     with_declines(varied_town(seed), seed),
     with_declines(busy_town(seed), seed),
+    with_reserve(varied_town(seed), seed),
+    with_reserve(busy_town(seed), seed),
   )
 }
 
