@@ -18,6 +18,9 @@ pub type Fault =
   | unsuitable_worker
   | room_overfilled
   | minimum_misreported
+  | reserve_misreported
+  | reserve_spent_needlessly
+  | minimum_lost_to_reserve
 
 // Finds the election's workers by their ids.
 type Directory { all: [Worker], by_id: Map<Name, Worker> }
@@ -70,6 +73,29 @@ pub fn fault(election: Election, plan: Plan) -> Fault? {
 
   if reported.size != unmet.size or Set.of(reported) != Set.of(unmet) {
     return :minimum_misreported
+  }
+
+  reserve_fault(election, plan)
+}
+
+fn reserve_fault(election: Election, plan: Plan) -> Fault? {
+  claim if result is none { promises.keeps_reserve(election, plan) }
+  claim if result is none { promises.puts_minimums_before_reserve(plan) }
+
+  asked = election.reserve
+    else return if plan.reserve is none { none } else { :reserve_misreported }
+  held = plan.reserve else return :reserve_misreported
+  if held.desks > asked.desks or held.booths > asked.booths { return :reserve_misreported }
+  precincts = Map.of(election.precincts, precinct => (precinct.id, precinct))
+  has_surplus_desks = plan.spare_desks > 0
+    or plan.assignments.any(given => given.desks > precincts[given.precinct].min_desks)
+  has_surplus_booths = plan.spare_booths > 0
+    or plan.assignments.any(given => given.booths > precincts[given.precinct].min_booths)
+  if held.desks < asked.desks and has_surplus_desks { return :reserve_spent_needlessly }
+  if held.booths < asked.booths and has_surplus_booths { return :reserve_spent_needlessly }
+  for short in plan.shortfalls {
+    if short.obstacle is :desks and held.desks > 0 { return :minimum_lost_to_reserve }
+    if short.obstacle is :booths and held.booths > 0 { return :minimum_lost_to_reserve }
   }
 
   none

@@ -151,3 +151,34 @@ test "a shortfall that's repeated, miscounted or for nothing in the election is 
   expect fault_in_plan((edit plan) => plan.shortfalls[0].missing = each(0, 2))
     == :minimum_misreported
 }
+
+fn one_desk_or_booth() -> Reserve { each(Reserve { desks: 1 }, Reserve { booths: 1 }) }
+
+test "a reserve that's hidden, made up or larger than was asked for is caught" {
+  expect fault_in_town((edit election) => election.reserve = Reserve {}) == :reserve_misreported
+  expect fault_in_plan((edit plan) => plan.reserve = Reserve {}) == :reserve_misreported
+  election = Election { ..town(), desks: 3, reserve: one_desk_or_booth() }
+  expect fault(Election { ..election, reserve: Reserve {} }, allocate(election))
+    == :reserve_misreported
+}
+
+test "a reserve that went to an extra, or is called spare, is caught" {
+  // Three of each go to a busy Elm, or else are mostly spare.
+  hourly = each(u16(300), 0)
+  election = Election {
+    ..election_of([precinct("Elm", hourly)], crew(1, 6), 3, 3),
+    reserve: Reserve {},
+  }
+
+  plan = allocate(election)
+  expect (plan.spare_desks, plan.spare_booths) == if hourly == 0 { (2, 2) } else { (0, 0) }
+  expect fault(Election { ..election, reserve: one_desk_or_booth() }, plan)
+    == :reserve_spent_needlessly
+}
+
+test "a precinct that stays closed for want of what's in reserve is caught" {
+  reserve = one_desk_or_booth()
+  election = Election { ..town(), desks: 2, booths: 2, reserve }
+  poorer = Election { ..town(), desks: 2 - reserve.desks, booths: 2 - reserve.booths }
+  expect fault(election, Plan { ..allocate(poorer), reserve }) == :minimum_lost_to_reserve
+}

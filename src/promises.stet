@@ -63,6 +63,42 @@ pub spec fn uses_equipment_once(election: Election, plan: Plan) -> Bool {
       == election.booths
 }
 
+// What's held back is what was asked for. It's only less if none is spare, and no precinct has more
+// than its minimum.
+pub spec fn keeps_reserve(election: Election, plan: Plan) -> Bool {
+  asked = election.reserve else return plan.reserve is none
+  held = plan.reserve else return false
+  held.desks <= asked.desks
+    and held.booths <= asked.booths
+    and (held.desks == asked.desks or has_only_required_desks(election, plan))
+    and (held.booths == asked.booths or has_only_required_booths(election, plan))
+}
+
+pub spec fn has_only_required_desks(election: Election, plan: Plan) -> Bool {
+  plan.spare_desks == 0 and every given in plan.assignments {
+    any precinct in election.precincts {
+      precinct.id == given.precinct and given.desks <= precinct.min_desks
+    }
+  }
+}
+
+pub spec fn has_only_required_booths(election: Election, plan: Plan) -> Bool {
+  plan.spare_booths == 0 and every given in plan.assignments {
+    any precinct in election.precincts {
+      precinct.id == given.precinct and given.booths <= precinct.min_booths
+    }
+  }
+}
+
+// No minimum is put down to a lack of something that's sitting in the warehouse.
+pub spec fn puts_minimums_before_reserve(plan: Plan) -> Bool {
+  held = plan.reserve else return true
+  every short in plan.shortfalls {
+    (short.obstacle is not :desks or held.desks == 0)
+      and (short.obstacle is not :booths or held.booths == 0)
+  }
+}
+
 // Every desk has its clerks and a supervisor, and nobody could be spared.
 pub spec fn has_exact_staff(given: Assignment, rules: Rules) -> Bool {
   supervised = given.supervisors.size * rules.desks_per_supervisor
@@ -108,6 +144,8 @@ pub spec fn are_kept(election: Election, plan: Plan) -> Bool {
   lists_precincts_once(election, plan)
     and lists_workers_once(election, plan)
     and uses_equipment_once(election, plan)
+    and keeps_reserve(election, plan)
+    and puts_minimums_before_reserve(plan)
     and every given in plan.assignments { are_kept_at(election, given) }
 }
 
