@@ -50,3 +50,9 @@ county 20000 8000 | sed -e 's/"skills":\[[^]]*\]/"skills":["clerk","supervisor",
 timeout 50 "$PROGRAM" --json idle.json > plan.json
 test "$(grep -o '"need":"desks"' plan.json | wc -l)" -eq 2500
 test "$(grep -o '"need":' plan.json | wc -l)" -eq 7500
+
+# Here everything is asked for in reserve. Every precinct still opens, and gets nothing more.
+sed '1s/{/{"reserve":{"desks":12000,"booths":50000},/' county.json > reserved.json
+timeout 60 "$PROGRAM" --json reserved.json > plan.json
+test "$(grep -o '"desks":1,"booths":1,' plan.json | wc -l)" -eq 5000
+grep -q '"spare_desks":0,"spare_booths":0,"reserve":{"desks":7000,"booths":45000}}$' plan.json
