@@ -29,6 +29,13 @@ The report begins like this, and then lists each precinct's staff and what's spa
       Campus: train jin as Korean interpreter, toward a minimum
       Harbor: train gil as Spanish interpreter, to cut its worst wait to 30.2 minutes
 
+If the election has a `reserve`, the Spare section says what's held back. The JSON and the library's
+plan then have the same figures as `reserve`.
+
+    Spare
+      2 desks and 4 booths
+      in reserve: 1 desk and 5 booths
+
 With `--seats N`, for a whole number from 0 to 65,535, it begins like this. Then comes the report for
 the election with those skills added. The worst wait is `-` if no precinct is open.
 
@@ -70,8 +77,11 @@ The library and its command are one project, so another project can't `stet add`
 
 ## The input
 
-An election has `desks`, `booths`, `precincts`, `workers` and, if you like, `rules`. Every number is
-whole, and an unknown field is refused.
+An election has `desks`, `booths`, `precincts`, `workers` and, if you like, `rules` and a `reserve`.
+Every number is whole, and an unknown field is refused.
+
+A `reserve`, such as `{"desks": 2, "booths": 4}`, is kept at the warehouse for breakdowns. Each is 0
+if it's left out. It comes out of the election's `desks` and `booths`, and is refused if it's more.
 
 | A precinct | |
 |-|-|
@@ -112,6 +122,11 @@ Each stage is finished everywhere before the next begins.
    combination that takes the most off that wait for each one added. If that would save less than a
    fiftieth of its wait, the group ranks as if its wait were fifty times the saving. An extra that
    shortens no group's wait stays spare.
+
+**The reserve** is held back after the minimums and before the extras. So it's kept even where it
+would shorten a wait, and such a precinct is "Short of" desks or booths. Training lines and seats don't
+count on it for that either. But **it never costs a precinct a minimum:** if the minimums leave less
+than you asked for, all that's left is held back, and the plan shows that smaller figure.
 
 **Groups:** a precinct has one for each language that has an interpreter there, and one for everyone
 else. Each has its own worst wait, through all the lines that its voters stand in, and a group with
@@ -175,10 +190,12 @@ With 40 precincts and 320 workers, the slowest of some 30 other towns took 24 s 
 ## What's proved, checked and tested
 
 **Proved.** These say nothing of a call that crashes or never ends.
-- An election is refused if it repeats an id or a precinct's language, or if more voters need an
-  interpreter than arrive, and for no other reason. Reading it from JSON is only tested.
+- An election is refused if it repeats an id or a precinct's language, if more voters need an
+  interpreter than arrive, or if its reserve has more desks or booths than it does, and for no other
+  reason. Reading it from JSON, and what the message says, are only tested.
 - The ledger of equipment never gives out more desks or booths than there are, loses none, and
-  overfills no room. It refuses only what isn't there or wouldn't fit.
+  overfills no room. It never gives out what it has held back, and refuses only what isn't there, is in
+  reserve or wouldn't fit.
 - The tests of whether a worker is trained for a job, and can travel to it, follow the rules above.
   Matching workers to jobs is only tested, and its result is checked on every call.
 - The test of whether a worker could learn a job passes anyone who's qualified for it, and nobody else
@@ -200,11 +217,15 @@ With 40 precincts and 320 workers, the slowest of some 30 other towns took 24 s 
   the plans, are only tested.
 
 **Checked on every call.** If one of these were broken, the program would stop with no plan. The
-audit shares no function with the planner. For the first four, it's proved that a plan can't pass it
+audit shares no function with the planner. For the first five, it's proved that a plan can't pass it
 without keeping them (src/promises.stet). That the planner always passes is only tested. The audit
 doesn't judge waits, training or fairness, so a plan that closed every precinct and said so would pass.
 - Every worker is listed exactly once, in a job that they're qualified for and can reach, or as spare.
-- Every precinct is listed once. The desks and booths add up to the supply and fit their rooms.
+- Every precinct is listed once. Its desks and booths fit its room, and with those in reserve and
+  those that are spare, they all add up to the supply.
+- What's held back is the reserve that was asked for. It's only less if none of that kind is spare and
+  no precinct has more than its minimum. No unmet minimum is put down to desks or booths while one of
+  that kind is in reserve.
 - Each precinct has exactly the clerks and supervisors that its desks need.
 - A closed precinct holds no workers or equipment, and an open one has a desk and a booth.
 - A precinct has interpreters only for the languages that it lists.
@@ -232,6 +253,8 @@ program's own estimate of waits.
   once the plan's booths are added. That includes lines for several languages. No minimum that training
   could have met is left out, nor any one desk or interpreter that it could add to the finished plan to
   cut a worst wait that's above the target. No line takes more training than another for no more gain.
+- A reserve changes no unmet minimum. If the other equipment covers the minimums, the plan is otherwise
+  exactly that of an election that owns nothing more, with the same training lines.
 - Declining courses changes nobody's job, and declining a skill that the worker has changes nothing.
 - The seats go to exactly the courses that the steps above give, by a slow model with its own way of
   comparing plans (src/tests/seats_model.tests). The order of the input doesn't change who is trained.
