@@ -190,31 +190,38 @@ With 40 precincts and 320 workers, the slowest of some 30 other towns took 24 s 
 ## What's proved, checked and tested
 
 **Proved.** These say nothing of a call that crashes or never ends.
-- An election is refused if it repeats an id or a precinct's language, if more voters need an
+- `allocate` refuses an election if it repeats an id or a precinct's language, if more voters need an
   interpreter than arrive, or if its reserve has more desks or booths than it does, and for no other
-  reason. Reading it from JSON, and what the message says, are only tested.
-- The ledger of equipment never gives out more desks or booths than there are, loses none, and
-  overfills no room. It never gives out what it has held back, and refuses only what isn't there, is in
-  reserve or wouldn't fit.
-- The tests of whether a worker is trained for a job, and can travel to it, follow the rules above.
-  Matching workers to jobs is only tested, and its result is checked on every call.
-- The test of whether a worker could learn a job passes anyone who's qualified for it, and nobody else
-  who declines its skill. That training lines name only those who pass is only tested.
-- The crew that's asked for with a new desk has its clerks, and a supervisor whenever one is due. The
-  ledger only opens a station if the latest hiring at that precinct succeeded. That it hired that
-  whole crew is checked on every call.
-- No stage begins until the one before it has ended.
-- Before the extras, a precinct asks only to open or for a station that it's short of. Its urgency is
-  its voters, the voters who need that interpreter, or its estimated worst wait, by the stage.
-- Idle interpreters are never asked for before their own stage. It asks for nothing else, and they're
-  all equally urgent. The order of a precinct's languages is only tested.
-- An extra is only asked for if, by the estimate, it shortens the wait of a group that's above the
-  target. Who's in each group, the estimate and an extra's urgency are only tested.
-- Precincts are sorted by id, and of two turns, the more urgent goes first, or else the earlier
-  precinct. That the planner takes every turn in that order is only tested.
+  reason. That `--seats` refuses no others is only tested. So are the messages, and reading the JSON,
+  which also refuses a number that's out of range.
 - No more courses are listed than there are seats. The plans before and after are exactly what
   `allocate` gives without and with the listed courses. Adding those skills to the workers, and printing
   the plans, are only tested.
+- In making a plan, none of the five stages begins until the one before it has ended.
+
+The other proofs are each about one part of the planner, and **not about the finished plan.** That the
+planner gives each part the right facts and acts on its answer is only tested, or checked on every call
+as listed below. So are the trial plans by which seats are chosen. A station is a desk, a booth or an
+interpreter.
+- **Counting equipment.** No more desks or booths are given out than there are, none is lost, and no
+  room is overfilled. What has been held back is never given out. Equipment is only refused if it isn't
+  there, is in reserve or wouldn't fit.
+- **Who can do a job.** A worker counts as able to do a job exactly when they have its skill and any
+  language that it needs, and it's within their travel limit. Matching workers to jobs is only tested.
+- **Who can be trained.** A worker who lacks a skill and declines it never counts as able to learn it.
+  Declining a skill that they already have doesn't rule them out.
+- **Staffing a desk.** A new desk calls for its clerks, and for a supervisor whenever one is due. No
+  station opens unless the latest hiring at its precinct succeeded.
+- **Asking for minimums.** Before the extras, a precinct asks only to open or for a station that it's
+  short of. Opening ranks by its voters, a first interpreter by the voters who need one, and another
+  minimum by its estimated worst wait. Interpreters whom no voter needs are asked for no earlier than
+  stage 4, where they rank equally and nothing else is asked for. The order of a precinct's languages is
+  only tested.
+- **Asking for extras.** An extra is only asked for if, by the estimate, it shortens the wait of a group
+  that's above the target. That every such extra is asked for is only tested. So are the estimate, who's
+  in each group, and **that the worst wait goes first.**
+- **Breaking ties.** Precincts are sorted by id. Of two requests, the more urgent goes first, or else the
+  one from the earlier precinct.
 
 **Checked on every call.** If one of these were broken, the program would stop with no plan. The
 audit shares no function with the planner. For the first five, it's proved that a plan can't pass it
@@ -269,4 +276,5 @@ program's own estimate of waits.
 - The report's text, on a few fixed towns.
 - A county with 5,000 precincts and 30,000 workers, which takes a few seconds. It takes about 15 when
   two untrained workers are left to suggest everywhere. slow/leftovers.sh times such counties, and is
-  run by hand. The slowest found takes 35, where every precinct also lists five languages.
+  run by hand. **Some counties of that size take far longer.** One with five languages at every precinct
+  and short travel limits had no plan after 30 minutes. REVIEWS.md has it.
