@@ -78,3 +78,64 @@ everyone in one place.
 5. **Opening the busiest first can close more precincts.** A has 1,000 voters at x 0, and B and C have 990
    each at x 1000 and -1000. There are three supervisors, and four clerks at x 500, 1200, -500 and -1200,
    who will travel 600 m. Only A opens, and 1,980 voters have no precinct. Opening B and C would leave 1,000.
+
+## 2027-01-09, a second review, at 0400500
+
+No new bug was found. The slow county above is easier to reach than it looked, and there are five more
+questions for the owner. The first two are the ones that could leave voters waiting for hours.
+
+**Tried,** where the review above didn't look
+- The training lines and "Short of", in 4,000 random towns of 1 to 40 precincts, against a new model that
+  replays each request. All 30,126 lines would have let a refused request through, with the wait promised.
+  Every "Short of" was true, and every minimum that training could meet had its line.
+- Whom `--seats` chooses, in 400 towns of 2 to 12 precincts, against the README's steps run on whole plans.
+  The lists were the same, also with the input shuffled. In 2,800 smaller towns, the plan was compared
+  with training all the unskilled workers, which led to question 6.
+- Ten seats for 14 towns of 40 precincts and 320 workers, with up to 18 languages. The slowest took 14 s.
+- 4,000 small rooms, most with an interpreter, against the best split of desks and booths. In some 40,000
+  setups, by the model's copy of the estimate, one more station never made any group's wait longer.
+- The library from a caller's module, with the README's example. A byte-order mark, CRLF, UTF-16, Latin-1,
+  a million open brackets, a folder as the file, and closed input and output were all handled properly.
+- About 20 large counties. One of 20,000 precincts and 120,000 workers took 150 s and 2.3 GB.
+
+### More on the slow county, for whoever fixes it
+
+It doesn't need five languages, and the README names only that case. These use the script above. They
+were on four cores, with three runs at a time.
+
+| The same script, but | Time | If everyone declines all training |
+|-|-:|-:|
+| `tongues = ["Spanish"]` | 42 s | 9 s |
+| `tongues = ["Spanish", "Chinese"]` | no plan when stopped at 500 s | not run |
+| Those two, with `max_travel_m` then deleted, and no skills for w0 to w2 | 63 s | 14 s |
+
+### For the owner to decide
+
+The program follows its written rules in each of these. Elm is as above, unless it says otherwise.
+
+6. **`--seats` can train nobody, where four courses would cut the worst wait from 407 minutes to 3.** Take
+   Elm and an identical Ash, with 5 desks, 24 booths, 2 supervisors, 4 clerks and 4 workers with no skills.
+   `--seats 10` prints "0 of 10 used" and "406.9 before, 406.9 after", above two training lines that each
+   promise 2.9. With all four trained as clerks, both precincts do wait 2.9. Training the first two cuts
+   Ash to 2.8, but Elm loses two booths and 6 seconds, which takes it from 406 whole minutes to 407. So that
+   step counts as worse. With 22 booths, all four are trained. Of 150 random towns of 2 to 6 equal precincts
+   that were short of clerks like this, 46 were left over an hour worse than the seats could have made
+   them. So was 1 of 150 with unequal precincts. Should a few seconds at one precinct outweigh hours at
+   another?
+7. **In a small room, a desk can cost most voters 92 minutes to save a few of them 4.** Give Elm 120
+   voters an hour, 20 contests, 48 m², and 200 voters who need Spanish, with a supervisor and an interpreter.
+   With 4 clerks it gets 2 desks and 12 booths. The 200 wait up to 429.6 minutes, and the other 1,000 up
+   to 38.7. With 8 clerks, a third desk takes the space of two booths, and those waits are 425.9 and 130.7.
+   "Worst" shows only the gain. The README says that two booths might have done "a little better". Riverton
+   has it too: Harbor's third desk saves 120 voters 4 minutes at the worst, and costs the rest 17. Should
+   an extra that fills a room count what it costs the other groups?
+8. **A precinct with no voters takes the clerks of a required desk.** Give Elm `min_desks` 2, and add Ash
+   with `"arrivals": [0]`, with 2 supervisors and 4 clerks in all. Ash opens, and Elm lacks a desk and waits
+   406.8 minutes. Without Ash it waits 2.6. Should it come last, as an interpreter whom nobody needs does?
+9. **Names with commas run together in the report.** Clerks called "Kim, Bo", "Ng, Cy", "Ann" and "Bo" are
+   printed as "Elm clerks: Ann, Bo, Kim, Bo, Ng, Cy". Rosters often have the surname first. Should such
+   names be quoted?
+10. **Giving a plan's own setup to `waits.estimate` can give another wait, with no warning.** A plan lists
+    the languages in byte order, and `estimate` reads the counts in the order of the caller's precinct. For
+    Riverton's Downtown, that's 552.4 minutes where the plan says 26.6. Only comments in src/ give the two
+    orders. Should the README say so, or should the counts go by language?
