@@ -1,4 +1,4 @@
-// The cases from the ticket that added training seats.
+// The tickets' cases for training seats.
 import json
 import ../election { Election, LanguageNeed, Precinct, Skill, Worker }
 import ../plan { Plan, Seat, Seating }
@@ -121,6 +121,37 @@ test "a second seat lets the only Spanish speaker change courses" {
   expect two.courses
     == [seat("ann", :interpreter("Spanish"), "Elm"), seat("bob", :supervisor, "Elm")]
   expect unmet(two) == (3, 0)
+}
+
+// Each precinct's desks, booths and worst wait.
+fn outcomes(plan: Plan) -> List<Text> {
+  plan.assignments.map(given => {
+    waits = given.waits else panic("the precinct is open")
+    "{given.precinct} {given.desks} {given.booths} {(F64(waits.worst) / 60.0).to_fixed(1)}"
+  })
+}
+
+test "seconds lost at one precinct don't outweigh hours saved at another" {
+  untrained = ["ann", "bob", "cy", "di"].map(id => worker(id, []))
+  precincts = [site("Elm", 100), site("Ash", 100)]
+  election = election_of(precincts, crew(2, 4) + untrained, desks: 5, booths: 24)
+  ten = choose_training(election, 10)
+  expect outcomes(ten.before) == ["Ash 1 12 406.9", "Elm 1 12 406.9"]
+  expect ten.courses.map(course => course.role) == [:clerk, :clerk, :clerk, :clerk]
+  expect outcomes(ten.after) == ["Ash 2 12 2.9", "Elm 2 12 2.9"]
+  two = choose_training(election, 2)
+  expect two.courses.map(course => course.worker) == ["ann", "bob"]
+  expect outcomes(two.after) == ["Ash 2 14 2.8", "Elm 1 10 407.0"]
+  expect choose_training(election, 1).courses.is_empty()
+}
+
+test "the longest waits that the input allows can still be compared" {
+  elm = Precinct { ..site("Elm", 0), arrivals: List.filled(24, 65_535), contests: 65_535 }
+  var election = town([elm], 2, ann_and_bob())
+  election.rules.check_in_seconds = 65_535
+  election.rules.contest_seconds = 65_535
+  expect choose_training(election, 2).courses
+    == [seat("ann", :clerk, "Elm"), seat("bob", :clerk, "Elm")]
 }
 
 test "an election that contradicts itself is refused" {
