@@ -318,3 +318,16 @@ pub fn understaffed_town(seed: Int) -> Election {
     },
   }
 }
+
+// A town of equal precincts that each need a second desk, and compete for booths. There are
+// untrained workers for exactly those desks.
+pub fn short_of_clerks(seed: Int) -> Election {
+  var rng = random.new(seed)
+  count = rng.between(2, 5)
+  arrivals = List.filled(rng.between(4, 10), u16(rng.between(85, 110)))
+  contests = u16(rng.between(12, 20))
+  precincts = List.filled_by(count, at => Precinct { ..precinct("p{at}", 0), arrivals, contests })
+  untrained = List.filled_by(2 * count, at => worker("u{at}", []))
+  booths = u32(rng.between(6 * count, 10 * count))
+  election_of(precincts, crew(count, 2 * count) + untrained, booths: booths)
+}

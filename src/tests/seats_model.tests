@@ -3,7 +3,9 @@
 import ../election { Election, Skill }
 import ../plan { Plan, Seating }
 import ../polling { allocate, choose_training }
-import ../samples { busy_town, shuffled, understaffed_town, with_declines, with_reserve }
+import ../samples {
+  all_trained, busy_town, short_of_clerks, shuffled, understaffed_town, with_declines, with_reserve,
+}
 import ./model
 
 // A worker's id and the name of a skill, so these sort as courses do.
@@ -21,7 +23,7 @@ fn trained_in(election: Election, courses: [Pair]) -> Election {
 // What's wrong with the plan for these courses, from the most serious. Less is better.
 fn faults(election: Election, courses: [Pair]) -> List<Int> {
   plan = allocate(trained_in(election, courses))
-  var counts: List<Int> = [0, 0, 0, 0, 0], waits = List<Int>()
+  var counts: List<Int> = [0, 0, 0, 0, 0, 0]
   for at, site in election.precincts {
     given = plan.assignments[at]
     if given.waits is none {
@@ -38,12 +40,11 @@ fn faults(election: Election, courses: [Pair]) -> List<Int> {
     }
 
     for wait in model.group_waits(site, model.setup_of(given), election.rules) {
-      waits.push(if wait <= election.rules.target_wait_seconds { 0 } else { wait / 60 })
+      if wait > election.rules.target_wait_seconds { counts[5] += (wait / 60).pow(2) }
     }
   }
 
-  waits.grow_to(election.precincts.sum(site => site.languages.size + 1), 0)
-  counts + waits.sorted().reversed()
+  counts
 }
 
 fn after_withdrawals(election: Election, courses: [Pair]) -> List<Pair> {
@@ -125,6 +126,13 @@ test "with a reserve, the seats still go by the published steps" (seed: u32, sea
   expect listed(choose_training(election, seats)) == history(election, seats).last()
 }
 
+test "where a desk draws booths from other precincts, the seats still go by the published steps" (
+  seed: u32,
+) {
+  election = short_of_clerks(seed)
+  expect listed(choose_training(election, 2)) == history(election, 2).last()
+}
+
 test "of two steps that are as good, the one with fewer courses is taken" {
   expect_published_steps(each(1182, 1379), 6)
 }
@@ -145,6 +153,16 @@ test "the listed skills give the plan shown, which is better, and needs every on
   for course in courses {
     expect faults(election, courses.filter(other => other != course)) > faults(election, courses)
   }
+}
+
+fn worst_wait(plan: Plan) -> Int {
+  plan.assignments.filter_map(given => given.waits?.worst).max() else panic("a precinct is open")
+}
+
+test "with seats for all, equal precincts don't wait an hour longer than they have to" (seed: u32) {
+  election = short_of_clerks(seed)
+  seating = choose_training(election, u16(election.workers.size))
+  expect worst_wait(seating.after) < worst_wait(allocate(all_trained(election))) + 3600
 }
 
 test "each trainee is listed once, for a new skill that they're willing to learn and will use" (
