@@ -74,9 +74,9 @@
   stop. An extra that training could staff is asked for again whenever its precinct gets more staff.
 - Of two plans, the better has fewer voters at closed precincts, and then fewer closed precincts. After
   that only open precincts count: fewer voters with no interpreter for their language, fewer required
-  desks and booths missing, fewer idle interpreters missing, and last, shorter waits. Those are every
-  group's worst wait in whole minutes, rounded down, or 0 within the target, compared from the longest.
-  A wait is compared with the target in seconds, before it's rounded down.
+  desks and booths missing, fewer idle interpreters missing, and last, a smaller sum of the squares of
+  every group's worst wait. Each is in whole minutes, rounded down, or 0 within the target, and equal
+  sums tie. A wait is compared with the target in seconds, before it's rounded down.
 - Seats are filled in steps. A step adds one course, or those of one training line in the plan so far,
   and must give a better plan. Then each course that the plan is no worse without is withdrawn, the last
   in sorted order first, starting over each time. Of the steps that then fit the seats, the one whose plan

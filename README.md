@@ -155,10 +155,11 @@ gives a language. Of two plans, the first difference in this order says which is
 2. Fewer voters at open precincts whose language has no interpreter there.
 3. Fewer required desks and booths missing at open precincts, added together.
 4. Fewer idle interpreters missing at open precincts.
-5. Shorter waits. These are every group's worst wait in whole minutes, rounded down, or 0 if it's
-   within the target. The longest are compared first, and a shorter list is filled with 0.
+5. A smaller sum of the squares of every group's worst wait. Each is in whole minutes, rounded down,
+   or 0 if it's within the target. Equal sums tie.
 
-So a better plan can have a longer worst wait, if it opens a precinct or meets a minimum.
+So a better plan can have a longer worst wait, if it opens a precinct, meets a minimum or takes enough
+off other waits.
 
 It begins with no courses, and takes steps until none qualifies.
 

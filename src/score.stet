@@ -16,9 +16,9 @@ pub data Score {
   missing_desks_and_booths: Int = 0,
   missing_idle_interpreters: Int = 0,
 
-  // Each group's worst wait in minutes, the longest first. Zeros are left out, so a shorter list
-  // compares as if it were filled with them.
-  waits: List<Int> = [],
+  // The sum of the squares of each group's worst wait, in whole minutes. The input allows a wait
+  // of some 2^47 minutes, whose square doesn't fit an Int.
+  squared_waits: i128 = 0,
 }
 
 pub Score is Ordered
@@ -35,7 +35,7 @@ fn setup_of(given: Assignment) -> Setup {
   Setup { desks: given.desks, booths: given.booths, interpreters }
 }
 
-// One precinct's part of the score. Its waits are in no order.
+// One precinct's part of the score.
 pub fn at(site: Precinct, setup: Setup, rules: Rules) -> Score {
   if not setup.is_open() { return Score { voters_at_closed: site.voters(), closed: 1 } }
   var score = Score {}
@@ -49,7 +49,8 @@ pub fn at(site: Precinct, setup: Setup, rules: Rules) -> Score {
     requests.missing(site, setup, :check_in) + requests.missing(site, setup, :voting)
   for group in groups.at(site, setup) {
     wait = group.worst_wait(site, setup, rules)
-    if wait > rules.target_wait_seconds and wait >= 60 { score.waits.push(wait / 60) }
+    minutes = i128(wait / 60)
+    if wait > rules.target_wait_seconds { score.squared_waits += minutes * minutes }
   }
 
   score
@@ -62,6 +63,6 @@ pub fn total(parts: [Score]) -> Score {
     voters_without_interpreter: parts.sum(part => part.voters_without_interpreter),
     missing_desks_and_booths: parts.sum(part => part.missing_desks_and_booths),
     missing_idle_interpreters: parts.sum(part => part.missing_idle_interpreters),
-    waits: parts.flat_map(part => part.waits).sorted_by(minutes => -minutes),
+    squared_waits: parts.sum(part => part.squared_waits),
   }
 }

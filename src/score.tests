@@ -11,13 +11,16 @@ test "the first difference decides, however large the later ones are" {
     Score { voters_without_interpreter: 99 },
     Score { missing_desks_and_booths: 999 },
     Score { missing_idle_interpreters: 9999 },
-    Score { waits: [10] },
-    Score { waits: [9, 9, 9] },
-    Score { waits: [9, 9] },
-    Score { waits: [9, 8, 8] },
+    Score { squared_waits: 100_000 },
+    Score { squared_waits: 99_999 },
     Score {},
   ]
   for at in 1..worst_first.size { expect worst_first[at] < worst_first[at - 1] }
+}
+
+test "equal sums of squares tie, whichever has the longest wait" {
+  expect total([Score { squared_waits: 3 * 3 }, Score { squared_waits: 4 * 4 }])
+    == total([Score { squared_waits: 5 * 5 }, Score {}])
 }
 
 test "a closed precinct counts for its voters, and not for its minimums" {
@@ -40,7 +43,8 @@ test "every group's wait counts, and not just the precinct's worst" {
   precincts = [precinct("Elm", 50, [spanish(40)]), precinct("Oak", 55), precinct("Yew", 1)]
 
   // These are Elm's Spanish speakers, Oak, and Elm's other voters. Yew's wait is under a minute.
-  expect planned(election_of(precincts, crew(3, 6, 1))) == Score { waits: [26, 10, 5] }
+  expect planned(election_of(precincts, crew(3, 6, 1)))
+    == Score { squared_waits: 26 * 26 + 10 * 10 + 5 * 5 }
 }
 
 test "a wait is rounded down, but only after it's compared with the target" {
@@ -48,7 +52,7 @@ test "a wait is rounded down, but only after it's compared with the target" {
   waits = allocate(election).assignments[0].waits else panic("Elm is open")
   expect waits.worst % 60 > 30
   election.rules.target_wait_seconds = u32(waits.worst - 1)
-  expect planned(election) == Score { waits: [waits.worst / 60] }
+  expect planned(election) == Score { squared_waits: (waits.worst / 60).pow(2) }
   election.rules.target_wait_seconds += 1
   expect planned(election) == Score {}
 }

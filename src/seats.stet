@@ -92,17 +92,17 @@ fn additions(election: Election, plan: Plan) -> List<List<Enrollment>> {
 // Withdraws each course that the plan is no worse without. `with_all` is the score before that.
 fn after_withdrawals(
   take courses: List<Enrollment>,
-  take with_all: Score,
+  with_all: Score,
   score_with: fn([Enrollment]) -> Score,
 ) -> List<Enrollment> {
-  var untried = courses.size
+  var untried = courses.size, so_far = with_all
   while untried > 0 {
     untried -= 1
     others = courses[..untried] + courses[untried + 1..]
     without = score_with(others)
-    if without <= with_all {
+    if without <= so_far {
       courses = others
-      with_all = without
+      so_far = without
       untried = courses.size
     }
   }

@@ -6,7 +6,7 @@ table minutes_with(trainees: Str) -> Int {
 }
 
 fn made_up_score(courses: [Enrollment]) -> Score {
-  Score { waits: [minutes_with(courses.map(course => "{course.worker}").join(""))] }
+  Score { squared_waits: minutes_with(courses.map(course => "{course.worker}").join("")).pow(2) }
 }
 
 // At first c is needed. Without b the plan is better, and then either a or c would keep it so.
