@@ -1,0 +1,46 @@
+// A desk mustn't take the floor space of booths that the voters need more.
+import ../election { Election, Precinct }
+import ../polling { allocate }
+import ../samples { crew, election_of, precinct, spanish }
+import ./model { group_waits, setup_of }
+
+// Its room holds 2 desks and 12 booths, or 3 and 10.
+fn elm() -> Precinct {
+  Precinct {
+    ..precinct("Elm", 0, [spanish(200)]),
+    arrivals: List.filled(10, 120),
+    contests: 20,
+    room_m2: 48,
+  }
+}
+
+fn town(site: Precinct, clerks: Size = 8, booths: u32 = 30) -> Election {
+  election_of([site], crew(1, clerks, 1), desks: 5, booths: booths)
+}
+
+fn equipment(election: Election) -> List<(Int, Int)> {
+  allocate(election).assignments.map(given => (given.desks, given.booths))
+}
+
+// The worst wait of each group at the first precinct, in seconds.
+fn first_waits(election: Election) -> List<Int> {
+  group_waits(election.precincts[0], setup_of(allocate(election).assignments[0]), election.rules)
+}
+
+test "four more clerks don't cost most voters 92 minutes to save a few of them 4" {
+  election = town(elm(), each(4, 8))
+  expect equipment(election) == [(2, 12)]
+  expect first_waits(election).map(wait => (F64(wait) / 60.0).to_fixed(1)) == ["429.6", "38.7"]
+}
+
+test "a costly desk isn't left spare once a booth has been refused" {
+  expect equipment(town(elm(), booths: 10)) == [(3, 10)]
+}
+
+test "a costly desk that's a minimum is still given" {
+  expect equipment(town(Precinct { ..elm(), min_desks: 3 })) == [(3, 10)]
+}
+
+test "a desk isn't costly if the room holds enough booths beside it" {
+  expect equipment(town(Precinct { ..elm(), room_m2: 57 })) == [(3, 13)]
+}
