@@ -331,3 +331,28 @@ pub fn short_of_clerks(seed: Int) -> Election {
   booths = u32(rng.between(6 * count, 10 * count))
   election_of(precincts, crew(count, 2 * count) + untrained, booths: booths)
 }
+
+// A town of small rooms, where a desk may take the space of booths. A long line for an interpreter
+// often makes that desk the most urgent request. Booths and clerks may run out first.
+pub fn cramped_town(seed: Int) -> Election {
+  var rng = random.new(seed)
+  precincts = List.filled_by(rng.between(1, 3), at => Precinct {
+    id: "p{at}",
+    place: center,
+    arrivals: List.filled(6, u16(rng.between(105, 135))),
+    contests: u16(rng.between(16, 22)),
+    room_m2: u16(rng.between(42, 56)),
+    languages: town_languages
+      .filter(_ => rng.chance(0.7))
+      .map(language => { LanguageNeed { language, voters: u32(rng.between(60, 180)) } }),
+  })
+
+  count = precincts.size
+  workers = crew(count, count * rng.between(4, 8), rng.between(count, count + 1))
+    + List.filled_by(count, at => worker("k{at}", [:interpreter], ["Korean"]))
+    + List.filled_by(rng.below(4), at => worker("u{at}", [], ["Spanish"]))
+  Election {
+    ..election_of(precincts, workers, booths: u32(count * rng.between(8, 14))),
+    rules: Rules { target_wait_seconds: pick<u32>(edit rng, [0, 0, 300, 7200]) },
+  }
+}

@@ -1,7 +1,7 @@
 // A desk mustn't take the floor space of booths that the voters need more.
-import ../election { Election, Precinct }
+import ../election { Election, Precinct, Rules }
 import ../polling { allocate }
-import ../samples { crew, election_of, precinct, spanish }
+import ../samples { cramped_town, crew, election_of, precinct, spanish, worker }
 import ./model { group_waits, setup_of }
 
 // Its room holds 2 desks and 12 booths, or 3 and 10.
@@ -43,4 +43,19 @@ test "a costly desk that's a minimum is still given" {
 
 test "a desk isn't costly if the room holds enough booths beside it" {
   expect equipment(town(Precinct { ..elm(), room_m2: 57 })) == [(3, 13)]
+}
+
+// This looks only at what the voters get, and not at how the planner chooses. Each language has one
+// interpreter, and there are booths to spare, so two plans differ only in how they fill the room.
+test "one more desk never costs a group over five minutes more than it saves any other" (
+  seed: u32,
+) {
+  site = cramped_town(seed).precincts[0]
+  workers = crew(2, 10, 1) + [worker("k0", [:interpreter], ["Korean"])]
+  desks: u32 = each(1, 2, 3, 4)
+  before = first_waits(election_of([site], workers, desks))
+  after = first_waits(election_of([site], workers, desks + 1))
+  savings = List.filled_by(before.size, group => before[group] - after[group])
+  most_saved = savings.max() else panic("there's a group")
+  expect savings.all(saved => -saved <= 300 + max(most_saved, 0))
 }

@@ -2,7 +2,8 @@ import ../election { Election, LanguageNeed, Precinct, Rules }
 import ../plan { Assignment }
 import ../polling { allocate }
 import ../samples {
-  crew, election_of, precinct, random_election, spanish, varied_town, with_reserve, worker,
+  cramped_town, crew, election_of, precinct, random_election, spanish, varied_town, with_reserve,
+  worker,
 }
 import ../setup { Line, Setup }
 import ../waits
@@ -121,7 +122,7 @@ fn random_town(seed: Int) -> Election {
 }
 
 test "nothing is left spare that could shorten any group's wait above the target" (seed: u32) {
-  election = each(random_town(seed), with_reserve(random_town(seed), seed))
+  election = each(random_town(seed), with_reserve(random_town(seed), seed), cramped_town(seed))
   setups = allocate(election).assignments.map(setup_of)
   for at, site in election.precincts {
     if not setups[at].is_open() { continue }
@@ -144,6 +145,7 @@ test "each extra goes to the worst wait that it can shorten, of any group anywhe
     varied_town(seed),
     with_reserve(random_town(seed), seed),
     with_reserve(varied_town(seed), seed),
+    cramped_town(seed),
   )
   expect allocate(election).assignments.map(setup_of) == model.run(election).setups
 }

@@ -102,7 +102,13 @@ pub fn subsets(lines: [Line]) -> List<List<Line>> {
 
 // Stations that a precinct could use. The most urgent go first, then those of the first id, and
 // then those that the precinct itself ranks lowest.
-data Offer { lines: List<Line>, urgency: Int, precinct: Size, rank: (Int, Int, Int) = (0, 0, 0) }
+data Offer {
+  lines: List<Line>,
+  urgency: Int,
+  precinct: Size,
+  rank: (Int, Int, Int) = (0, 0, 0),
+  needs_refused_booth: Bool = false,  // It isn't asked for until the precinct is refused a booth.
+}
 
 fn to_open(site: Precinct, precinct: Size) -> List<Offer> {
   [Offer { lines: [:check_in, :voting], urgency: voters_at(site), precinct }]
@@ -148,6 +154,23 @@ fn idle_interpreters(site: Precinct, precinct: Size, setup: Setup) -> List<Offer
   found
 }
 
+fn filled_with_booths(site: Precinct, setup: Setup, rules: Rules) -> Setup {
+  var full = copy setup
+  while fits(site, full.extended([:voting]), rules) { full.booths += 1 }
+  full
+}
+
+pub fn is_next_desk_costly(site: Precinct, setup: Setup, rules: Rules) -> Bool {
+  larger = setup.extended([:check_in])
+  if not fits(site, larger, rules) { return false }
+  without = group_waits(site, filled_with_booths(site, setup, rules), rules)
+  with_desk = group_waits(site, filled_with_booths(site, larger, rules), rules)
+  any loser, wait in with_desk {
+    lost = wait - without[loser]
+    lost > 300 and every other, now in without { lost > 300 + now - with_desk[other] }
+  }
+}
+
 // Tries every set of stations for every group.
 fn extras(site: Precinct, precinct: Size, setup: Setup, rules: Rules) -> List<Offer> {
   var found = List<Offer>()
@@ -160,6 +183,10 @@ fn extras(site: Precinct, precinct: Size, setup: Setup, rules: Rules) -> List<Of
       urgency = min(now, fifty_savings)
       found.push(Offer { lines, urgency, precinct, rank: (-fifty_savings, Int(lines.size), group) })
     }
+  }
+
+  if found.any(offer => offer.lines == [:voting]) and is_next_desk_costly(site, setup, rules) {
+    for edit offer in found { offer.needs_refused_booth = offer.lines.has(:check_in) }
   }
 
   found
@@ -185,13 +212,22 @@ pub data Refusal { stage: Stage, precinct: Size, lines: List<Line>, wanted: List
 
 pub data Outcome { setups: List<Setup>, refusals: List<Refusal> }
 
+fn best_offer(open: [Offer], refusals: [Refusal]) -> Size? {
+  asked = open.filter(offer => {
+    not offer.needs_refused_booth
+      or refusals.any(refusal => refusal.precinct == offer.precinct and refusal.lines == [:voting])
+  })
+
+  open.find(try asked.min_by(offer => (-offer.urgency, offer.precinct, offer.rank)))
+}
+
 // In each stage, takes the best offer that's possible until there are none.
 pub fn run(election: Election) -> Outcome {
   var setups = election.precincts.map(site => Setup.empty(site.languages.size))
   var refusals = List<Refusal>()
   for stage in [Stage.opening, :first_interpreters, :other_minimums, :idle_interpreters, :extras] {
     var open = List.filled_by(setups.size, at => offers(election, stage, at, setups[at])).join([])
-    while open.find_min_by(offer => (-offer.urgency, offer.precinct, offer.rank)) is some(best) {
+    while best_offer(open, refusals) is some(best) {
       Offer { lines, precinct, .. } = open.remove(best)
       var wanted = copy setups
       wanted[precinct] = setups[precinct].extended(lines)

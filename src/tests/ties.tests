@@ -3,8 +3,8 @@ import ../election { Election, Precinct }
 import ../plan { Assignment }
 import ../polling { allocate }
 import ../samples {
-  blanket_town, crew, election_of, precinct, random_election, shuffled, spanish, varied_town,
-  with_reserve,
+  blanket_town, cramped_town, crew, election_of, precinct, random_election, shuffled, spanish,
+  varied_town, with_reserve,
 }
 import ./model { is_possible, setup_of }
 
@@ -13,6 +13,7 @@ fn any_town(seed: Int) -> Election {
     random_election(seed),
     varied_town(seed),
     blanket_town(seed),
+    cramped_town(seed),
     with_reserve(varied_town(seed), seed),
   )
 }

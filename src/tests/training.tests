@@ -3,8 +3,8 @@ import ../plan { Assignment, Course, Gain, Plan, Training }
 import ../polling { allocate }
 import ../roles { Role }
 import ../samples {
-  all_trained, blanket_town, busy_town, crew, election_of, multilingual_town, precinct,
-  random_election, spanish, varied_town, with_declines, with_reserve, worker,
+  all_trained, blanket_town, busy_town, cramped_town, crew, election_of, multilingual_town,
+  precinct, random_election, spanish, varied_town, with_declines, with_reserve, worker,
 }
 import ../setup { Line, Setup }
 import ../waits
@@ -158,6 +158,7 @@ fn any_town(seed: Int) -> Election {
     blanket_town(seed),
     multilingual_town(seed),
     busy_town(seed),
+    cramped_town(seed),
     with_declines(varied_town(seed), seed),
     with_declines(busy_town(seed), seed),
     with_reserve(varied_town(seed), seed),
