@@ -17,12 +17,14 @@
    only called impossible if no rearranging of the workers could meet it without undoing another.
 5. Extras go to the worst wait that they can shorten, of any group at any precinct, and never where
    they'd shorten no group's wait. There's a group for each language that has an interpreter at the
-   precinct, and one for everyone else. A group with no voters has no wait.
+   precinct, and one for everyone else. A group with no voters has no wait. Apart from rule 6, the
+   only exception is a costly desk, as README.md defines it. A precinct asks for no extra that includes
+   one while a booth alone would shorten a wait there that's above the target, until it's refused a booth.
 6. An extra that would save less than a fiftieth of a group's wait ranks as if that wait were fifty
    times the saving. Otherwise voters who are stuck for hours at check-in would take every booth to
    save a few seconds.
 7. No desk, booth or interpreter stays spare if it could be placed, with its staff, where it shortens
-   some group's wait that's above the target.
+   some group's wait that's above the target. That includes a costly desk.
 8. Precincts with identical needs are separated only by the published tie-break, never by the order
    of the input. A tie goes to the id that comes first in byte order, so an office that wants a
    lottery can put the drawn number at the front of each id.
@@ -56,6 +58,9 @@
 - Of a precinct's extras that are equally urgent and save as much for each station, the smaller goes
   first. After that it's the languages' groups before everyone else, and an interpreter before a desk
   before a booth.
+- A costly desk waits until its precinct is refused a booth alone, as a minimum or as an extra. Being
+  refused a booth together with another station doesn't count. The desk then has its own urgency again,
+  but the staff for it may have gone elsewhere in the meantime.
 - A job goes to the nearest free worker, and then to the first id. A later move may send someone
   farther, but never beyond their limit.
 - An extra is never undone, so more training can make a plan worse. In examples/riverton.json, training

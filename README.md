@@ -18,8 +18,8 @@ The report begins like this, and then lists each precinct's staff and what's spa
     Precinct  Desks  Booths  Check-in  Voting  Interpreter  Worst  Short of
     Campus        3      13       6.0     5.1      missing   11.0  Korean interpreters, booths, clerks
     Downtown      4      31      23.4     1.0          3.2   26.6  supervisors, Spanish interpreters, Korean interpreters, booths
-    Harbor        3      10       0.9    39.3         39.4   40.4  Spanish interpreters, floor space
-    Hillside      1       6      10.4     0.5            -   11.0  clerks, booths
+    Harbor        2      12      12.3    11.7         36.5   44.4  Spanish interpreters, floor space
+    Hillside      2       4       0.5     3.4            -    3.9
     Quarry        1       2       0.5     1.7            -    2.2
 
     Minimums that can't be met
@@ -27,7 +27,8 @@ The report begins like this, and then lists each precinct's staff and what's spa
 
     Training that would help (each line stands alone)
       Campus: train jin as Korean interpreter, toward a minimum
-      Harbor: train gil as Spanish interpreter, to cut its worst wait to 30.2 minutes
+      Harbor: train gil as Spanish interpreter, to cut its worst wait to 22.7 minutes
+      Downtown: train gil as Spanish interpreter, to cut its worst wait to 24.9 minutes
 
 If the election has a `reserve`, the Spare section says what's held back. The JSON and the library's
 plan then have the same figures as `reserve`.
@@ -44,7 +45,7 @@ the election with those skills added. The worst wait is `-` if no precinct is op
       jin as Korean interpreter, at Campus
       Closed precincts: 0 before, 0 after
       Unmet minimums: 1 before, 0 after
-      Worst wait in minutes: 40.4 before, 26.6 after
+      Worst wait in minutes: 44.4 before, 26.6 after
 
 With `--json` too, it prints one object with `courses` and the whole plans `before` and `after`. A
 course is `{"worker":"jin","role":{"interpreter":"Korean"},"precinct":"Campus"}`.
@@ -123,6 +124,14 @@ Each stage is finished everywhere before the next begins.
    fiftieth of its wait, the group ranks as if its wait were fifty times the saving. An extra that
    shortens no group's wait stays spare.
 
+**A costly desk** waits for booths. A precinct's next desk is costly if it fits, but would lengthen
+some group's worst wait by over 300 seconds more than the most that it shortens any group's. That
+compares the precinct with and without the desk, each time with its present interpreters and as many
+booths as the rest of the room would hold, whatever the supply. While one more booth alone would
+shorten a wait there that's above the target, the precinct asks for no extra that includes such a desk.
+That ends once it's refused a booth, so even a costly desk isn't left spare where it would help.
+Minimums don't wait.
+
 **The reserve** is held back after the minimums and before the extras. So it's kept even where it
 would shorten a wait, and such a precinct is "Short of" desks or booths. Training lines and seats don't
 count on it for that either. But **it never costs a precinct a minimum:** if the minimums leave less
@@ -137,8 +146,8 @@ no voters has none. The report's "Worst" is the longest of them.
 
 Workers are moved between jobs whenever that lets another job be filled. Desks and booths are never
 taken back, so the plan isn't always the best possible: a full room may hold a desk where two booths
-would have done a little better, and one more supervisor can draw people to a desk who'd have been
-more use as interpreters.
+would have done better, and one more supervisor can draw people to a desk who'd have been more use as
+interpreters.
 
 A wait is the expected time in line of a voter who arrives at the worst moment, through check-in and
 then for a booth and any interpreter. src/waits.stet describes the model.

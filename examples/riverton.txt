@@ -2,8 +2,8 @@ Longest expected waits, in minutes
 Precinct  Desks  Booths  Check-in  Voting  Interpreter  Worst  Short of
 Campus        3      13       6.0     5.1      missing   11.0  Korean interpreters, booths, clerks
 Downtown      4      31      23.4     1.0          3.2   26.6  supervisors, Spanish interpreters, Korean interpreters, booths
-Harbor        3      10       0.9    39.3         39.4   40.4  Spanish interpreters, floor space
-Hillside      1       6      10.4     0.5            -   11.0  clerks, booths
+Harbor        2      12      12.3    11.7         36.5   44.4  Spanish interpreters, floor space
+Hillside      2       4       0.5     3.4            -    3.9
 Quarry        1       2       0.5     1.7            -    2.2
 
 Minimums that can't be met
@@ -11,20 +11,21 @@ Minimums that can't be met
 
 Training that would help (each line stands alone)
   Campus: train jin as Korean interpreter, toward a minimum
-  Harbor: train gil as Spanish interpreter, to cut its worst wait to 30.2 minutes
+  Harbor: train gil as Spanish interpreter, to cut its worst wait to 22.7 minutes
+  Downtown: train gil as Spanish interpreter, to cut its worst wait to 24.9 minutes
 
 Staff
   Campus supervisors: ada
-  Campus clerks: cal, flo, oli, quin, tess, zoe
+  Campus clerks: cal, hana, oli, quin, tess, zoe
   Downtown supervisors: ben
   Downtown clerks: eli, gil, gus, max, nia, uma, vic, wen
   Downtown Korean interpreters: cho
   Downtown Spanish interpreters: lea, pia, raul
   Harbor supervisors: dev
-  Harbor clerks: abe, bea, ed, hana, xia, yan
+  Harbor clerks: abe, ed, xia, yan
   Harbor Spanish interpreters: sol
   Hillside supervisors: fay
-  Hillside clerks: jin, kai
+  Hillside clerks: bea, flo, jin, kai
   Quarry supervisors: ida
   Quarry clerks: dot, hal
 

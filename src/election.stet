@@ -87,6 +87,11 @@ pub Problem is Shown {
 
 pub fn Precinct.voters(self) -> Int { @arrivals.sum(voters => Int(voters)) }
 
+// How many booths the room would hold beside these desks. It's 0 if they don't fit themselves.
+pub fn Precinct.room_for_booths(self, desks: Size, rules: Rules) -> Size {
+  max(@room_m2 - desks * rules.desk_m2, 0) / rules.booth_m2
+}
+
 // Fails if the election contradicts itself. Names that differ only in case or in the space around
 // them count as the same, since that's most likely one person or place entered twice.
 pub fn Election.validate(self) fails Problem {

@@ -55,7 +55,7 @@ test "the seats come first, and then the report for the election with those skil
           jin as Korean interpreter, at Campus
           Closed precincts: 0 before, 0 after
           Unmet minimums: 1 before, 0 after
-          Worst wait in minutes: 40.4 before, 26.6 after
+          Worst wait in minutes: 44.4 before, 26.6 after
 
         {run_command("", input: trained).stdout}
         """,
@@ -66,7 +66,7 @@ test "the seats come first, and then the report for the election with those skil
         Training seats: 0 of 0 used
           Closed precincts: 0 before, 0 after
           Unmet minimums: 1 before, 1 after
-          Worst wait in minutes: 40.4 before, 40.4 after
+          Worst wait in minutes: 44.4 before, 44.4 after
 
         {riverton_report.utf8_lossy()}
         """,

@@ -12,6 +12,8 @@ pub type Stage = opening | first_interpreters | other_minimums | idle_interprete
 // stage.
 pub data Request { lines: List<Line>, urgency: Int }
 
+fn Request.has_desk(self) -> Bool { @lines.has(:check_in) }
+
 pub data Turn { urgency: Int, precinct: Size }
 
 // Precincts are numbered in the order of their ids, so this is the published tie-break.
@@ -154,7 +156,12 @@ pub fn for_stage(
     :first_interpreters => for_first_interpreters(precinct, needed)
     :other_minimums => for_other_minimums(precinct, setup, rules, needed)
     :idle_interpreters => for_idle_interpreters(precinct, short)
-    :extras => for_extras(precinct, setup, rules, lines)
+    :extras => with_booth_before_costly_desk(
+      for_extras(precinct, setup, rules, lines),
+      precinct,
+      setup,
+      rules,
+    )
   }
 }
 
@@ -205,6 +212,51 @@ fn for_extras(precinct: Precinct, setup: Setup, rules: Rules, lines: [Line]) -> 
 
   helpful.sort_by(extra => (-extra.urgency(), -extra.worth(), extra.lines.size))
   helpful.map(extra => Request { lines: extra.lines, urgency: extra.urgency() })
+}
+
+// Moves each request for a costly desk behind the one for a booth alone, if there is one. A
+// precinct that's granted anything asks afresh, so it only gets that far once it's been refused the
+// booth.
+fn with_booth_before_costly_desk(
+  take wanted: List<Request>,
+  precinct: Precinct,
+  setup: Setup,
+  rules: Rules,
+) -> List<Request> {
+  // Nothing is dropped, so not even a costly desk stays spare for want of asking.
+  claim is_permutation(result, old wanted)
+
+  claim if is_next_desk_costly(precinct, setup, rules)
+      and (old wanted).any(request => request.lines == [:voting]) {
+    every at, request in result {
+      if request.has_desk() { result[..at].any(earlier => earlier.lines == [:voting]) }
+    }
+  }
+
+  booth = wanted.find_where(request => request.lines == [:voting]) else return wanted
+  desks = wanted[..booth].filter(request => request.has_desk())
+  if desks.is_empty() or not is_next_desk_costly(precinct, setup, rules) { return wanted }
+  wanted[..=booth].filter(request => not request.has_desk()) + desks + wanted[booth + 1..]
+}
+
+// A desk is costly if it lengthens one group's wait by over this much more than it shortens any.
+const costly_seconds = 300
+
+// A desk takes floor space for good, so this compares rooms that are otherwise full of booths.
+fn is_next_desk_costly(precinct: Precinct, setup: Setup, rules: Rules) -> Bool {
+  without = Setup { ..setup, booths: precinct.room_for_booths(setup.desks, rules) }
+  desks = setup.desks + 1
+  with_desk = Setup { ..setup, desks, booths: precinct.room_for_booths(desks, rules) }
+  if with_desk.booths < setup.booths { return false }  // It doesn't fit.
+  var most_lost = 0, most_saved = 0
+  for group in groups.at(precinct, setup) {
+    change =
+      group.worst_wait(precinct, with_desk, rules) - group.worst_wait(precinct, without, rules)
+    most_lost = max(most_lost, change)
+    most_saved = max(most_saved, -change)
+  }
+
+  most_lost - most_saved > costly_seconds
 }
 
 // `relief` is how much these stations would take off one group's `wait`.

@@ -47,7 +47,7 @@ pub fn ranked(suggestions: [Suggestion], election: Election, setups: [Setup]) ->
 // A booth needs no staff, so training wouldn't cost a precinct those that it went on to get, unless
 // a new desk took their floor space.
 fn with_later_booths(wanted: Setup, planned: Setup, site: Precinct, rules: Rules) -> Setup {
-  room_for = (site.room_m2 - wanted.desks * rules.desk_m2) / rules.booth_m2
+  room_for = site.room_for_booths(wanted.desks, rules)
   Setup { ..wanted, booths: max(wanted.booths, min(planned.booths, room_for)) }
 }
 

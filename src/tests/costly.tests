@@ -1,4 +1,5 @@
 // A desk mustn't take the floor space of booths that the voters need more.
+import json
 import ../election { Election, Precinct, Rules }
 import ../polling { allocate }
 import ../samples { cramped_town, crew, election_of, precinct, spanish, worker }
@@ -27,10 +28,12 @@ fn first_waits(election: Election) -> List<Int> {
   group_waits(election.precincts[0], setup_of(allocate(election).assignments[0]), election.rules)
 }
 
+fn minutes(seconds: Int) -> Text { (F64(seconds) / 60.0).to_fixed(1) }
+
 test "four more clerks don't cost most voters 92 minutes to save a few of them 4" {
   election = town(elm(), each(4, 8))
   expect equipment(election) == [(2, 12)]
-  expect first_waits(election).map(wait => (F64(wait) / 60.0).to_fixed(1)) == ["429.6", "38.7"]
+  expect first_waits(election).map(minutes) == ["429.6", "38.7"]
 }
 
 test "a costly desk isn't left spare once a booth has been refused" {
@@ -43,6 +46,15 @@ test "a costly desk that's a minimum is still given" {
 
 test "a desk isn't costly if the room holds enough booths beside it" {
   expect equipment(town(Precinct { ..elm(), room_m2: 57 })) == [(3, 13)]
+}
+
+const riverton_json: [u8] = embed "../../examples/riverton.json"
+
+test "Riverton's Harbor keeps its booths, and its clerks go to Hillside" {
+  election = json.decode<Election>(riverton_json)
+  expect equipment(election) == [(3, 13), (4, 31), (2, 12), (2, 4), (1, 2)]
+  harbor = setup_of(allocate(election).assignments[2])
+  expect group_waits(election.precincts[2], harbor, election.rules).map(minutes) == ["44.4", "22.7"]
 }
 
 // This looks only at what the voters get, and not at how the planner chooses. Each language has one

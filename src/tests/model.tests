@@ -160,7 +160,7 @@ fn filled_with_booths(site: Precinct, setup: Setup, rules: Rules) -> Setup {
   full
 }
 
-pub fn is_next_desk_costly(site: Precinct, setup: Setup, rules: Rules) -> Bool {
+fn is_next_desk_costly(site: Precinct, setup: Setup, rules: Rules) -> Bool {
   larger = setup.extended([:check_in])
   if not fits(site, larger, rules) { return false }
   without = group_waits(site, filled_with_booths(site, setup, rules), rules)

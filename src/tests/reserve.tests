@@ -37,8 +37,8 @@ fn worst_minutes(given: Assignment) -> Text {
 test "Riverton's reserve takes its spare desks, and booths from three precincts" {
   reserve = Reserve { desks: 2, booths: 4 }
   plan = allocate(Election { ..json.decode<Election>(riverton_json), reserve })
-  expect equipment(plan) == [(3, 12), (4, 30), (3, 10), (1, 4), (1, 2)]
-  expect plan.assignments.map(worst_minutes) == ["15.0", "26.6", "40.4", "12.8", "2.2"]
+  expect equipment(plan) == [(4, 11), (4, 30), (2, 12), (1, 3), (1, 2)]
+  expect plan.assignments.map(worst_minutes) == ["20.0", "26.6", "44.4", "20.9", "2.2"]
   expect spares(plan) == (0, 0) and plan.reserve == reserve
 }
 

@@ -47,13 +47,13 @@ test "Riverton has a use for two of eight seats" {
     seat("bea", :interpreter("Spanish"), "Harbor"),
     seat("jin", :interpreter("Korean"), "Campus"),
   ]
-  expect unmet(seating) == (1, 0) and worst_waits(seating) == "40.4 to 26.6"
+  expect unmet(seating) == (1, 0) and worst_waits(seating) == "44.4 to 26.6"
 }
 
-test "Riverton's one seat goes to a minimum, though the worst wait grows" {
+test "Riverton's one seat goes to a minimum, and not to the worst wait" {
   seating = choose_training(riverton(), 1)
   expect seating.courses == [seat("jin", :interpreter("Korean"), "Campus")]
-  expect unmet(seating) == (1, 0) and worst_waits(seating) == "40.4 to 44.4"
+  expect unmet(seating) == (1, 0) and worst_waits(seating) == "44.4 to 44.4"
 }
 
 test "if jin declines, Riverton's one seat goes to the worst wait" {
@@ -64,7 +64,7 @@ test "if jin declines, Riverton's one seat goes to the worst wait" {
 
   seating = choose_training(election, 1)
   expect seating.courses == [seat("bea", :interpreter("Spanish"), "Harbor")]
-  expect unmet(seating) == (1, 1) and worst_waits(seating) == "40.4 to 26.6"
+  expect unmet(seating) == (1, 1) and worst_waits(seating) == "44.4 to 26.6"
 }
 
 test "with no seats, the plan stays as it is" {
