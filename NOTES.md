@@ -70,7 +70,10 @@
   plan. That may put them at another precinct, or to another language that they speak.
 - Training is suggested where a request was refused though the room, the equipment and the people
   were there. Those people may since have been given less urgent jobs, or used for other suggestions.
-  A suggestion needn't name the fewest people, and never has anyone learn a language.
+  A suggestion needn't name the fewest people, and never has anyone learn a language. In a large
+  county, it may name people far from its precinct, whose training would release others along the way.
+- Finding whom to train makes a large county's plan take at most ten times as long as if everyone
+  declined all training.
 - Training for an extra is only suggested if it would cut the precinct's worst wait, which may take
   interpreters for several languages. A line is left out if another for that precinct promises as much,
   with training in the same roles or only some of them.

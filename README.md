@@ -284,7 +284,7 @@ program's own estimate of waits.
   both a booth and an interpreter. One sample precinct is within two minutes and a tenth, but about one
   in six isn't.
 - The report's text, on a few fixed towns.
-- A county with 5,000 precincts and 30,000 workers, which takes a few seconds. It takes about 15 when
-  two untrained workers are left to suggest everywhere. slow/leftovers.sh times such counties, and is
-  run by hand. **Some counties of that size take far longer.** One with five languages at every precinct
-  and short travel limits had no plan after 30 minutes. REVIEWS.md has it.
+- A county with 5,000 precincts and 30,000 workers, which takes a few seconds. With five languages at
+  every precinct and short travel limits it takes about 11, or 5 if everyone declines all training.
+  test/languages.sh checks that it's at most ten times as long, with the same staff and stations. The
+  scripts in slow/ time some 45 more such counties, and are run by hand.

@@ -45,7 +45,20 @@ pub type Roster {
 
   // Some of the workers who are free, or whom a chain could release. Each hiring makes this stale.
   releasable: BitSet = BitSet(),
+
+  // By how many of the crew had been found already, since each needs a different free worker, and
+  // then by post.
+  trails: Map<(Size, Size), Trail> = Map(),
+  effort: Effort = Effort {},
 }
+
+// An earlier "what if?" got past a post by giving it to `worker`, on a chain that ended at the free
+// worker `end`. It's only a hint, since anyone may have moved.
+type Trail { worker: Size, end: Size }
+
+// What a search must have cost to leave a trail, and to leave one through someone who'd have to be
+// trained. Lower figures save time, but the training lines then name more people.
+type Effort { reached: Size = 100, tried: Size = 1000 }
 
 // No more than `spare` of these workers can ever be found for new posts that draw only on them.
 // Without this, one leftover clerk would send every precinct that needs two on a long search.
@@ -61,7 +74,7 @@ type Attempt { filled: List<Size> = [], moves: List<Move> = [] }
 type Move { worker: Size, from: Size? }
 
 // A post that the search has reached. Filling it would release `holder` for an earlier vacancy.
-type Vacancy { post: Size, link: Link? }
+type Vacancy { post: Size, link: Link?, trainees: Int = 0 }
 type Link { holder: Size, earlier: Size }
 
 // A vacancy that the search has yet to try. Unless the search has a goal, they're tried in the
@@ -71,6 +84,17 @@ type Lead { vacancy: Size, trainees: Int = 0, squared_distance: Int = 0 }
 
 fn is_better(a: Lead, b: Lead) -> Bool {
   (a.trainees, a.squared_distance, a.vacancy) < (b.trainees, b.squared_distance, b.vacancy)
+}
+
+// `reached` has the posts of all the vacancies, and `goal` is a free worker to head for.
+type Search { vacancies: List<Vacancy>, reached: BitSet, leads: Heap<Lead>, goal: Size? = none }
+
+fn Search.new(post: Size) -> Search {
+  Search {
+    vacancies: [Vacancy { post, link: none }],
+    reached: BitSet.of([post]),
+    leads: Heap.of([Lead { vacancy: 0 }], is_better),
+  }
 }
 
 pub fn Roster.new(election: Election) -> Roster {
@@ -206,46 +230,104 @@ fn Roster.post_for(edit self, job: Job) -> Size {
 //
 // A real hiring takes the shortest chain. A "what if?" hires nobody, so every precinct may go on to
 // look for the same few free workers. So past its first link it heads for the nearest of them,
-// rather than spreading out over the whole county.
+// rather than spreading out over the whole county, and it follows the trails of earlier searches.
+// Neither keeps it from trying every chain before it gives up.
 fn Roster.fill(edit self, post: Size, pool: Pool, edit attempt: Attempt) -> Bool {
   pools = Pool.all[..=Int(pool)]
-  var vacancies: List<Vacancy> = [Vacancy { post, link: none }]
-  var reached = BitSet.of([post]), seen = copy @tied_up.of(pool)
-  var leads = Heap.of([Lead { vacancy: 0 }], is_better), goal: Size? = none
-  while leads.pop(is_better) is some(Lead { vacancy: current, trainees, .. }) {
-    vacant = @posts[vacancies[current].post]
+  var search = Search(post), seen = copy @tied_up.of(pool)
+  while search.leads.pop(is_better) is some(Lead { vacancy: current, .. }) {
+    vacant = @posts[search.vacancies[current].post]
     if seen.has_all(vacant.candidates.of(pool)) { continue }
     for source in pools {
-      if @nearest_free(vacant.candidates.of(source), vacant.place) is some(worker) {
-        @move_along(vacancies, current, worker, edit attempt.moves)
-        attempt.filled.push(post)
-        return true
-      }
+      worker = @nearest_free(vacant.candidates.of(source), vacant.place) else continue
+      @complete(search, current, worker, pool, edit attempt)
+      return true
+    }
 
-      if pool is :trainable and current > 0 and goal is none {
-        goal = @nearest_free(@near_a_job, @posts[post].place)
-      }
+    if pool is :trainable and current > 0 and search.goal is none {
+      search.goal = @nearest_free(@near_a_job, @posts[post].place)
+    }
 
+    for source in pools {
       var unseen = copy vacant.candidates.of(source)
       unseen.remove_all(seen)
       seen.add_all(unseen)
       for holder in unseen.iter() {
-        held = @post_of[holder] else panic("none of these candidates is free")
-        if not reached.add(held) { continue }
-        var lead = Lead { vacancy: vacancies.size }
-        if goal is some(worker) {
-          lead.trainees = if source is :trained { trainees } else { trainees + 1 }
-          lead.squared_distance = @squared_trip(worker, @posts[held].place)
+        if not @reach(edit search, Link { holder, earlier: current }) or pool is :trained {
+          continue
         }
 
-        leads.push(lead, is_better)
-        vacancies.push(Vacancy { post: held, link: Link { holder, earlier: current } })
+        worker = @follow_trail(edit search, attempt.filled.size) else continue
+        @complete(search, search.vacancies.size - 1, worker, pool, edit attempt)
+        return true
       }
     }
   }
 
   @note_dead_end(pool, seen, attempt)
   false
+}
+
+// Adds the vacancy that this holder would leave, and returns true, unless it's been reached
+// already.
+fn Roster.reach(self, edit search: Search, link: Link) -> Bool {
+  held = @post_of[link.holder] else panic("a chain ends at the first worker who's free")
+  if not search.reached.add(held) { return false }
+  var lead = Lead { vacancy: search.vacancies.size }
+  if search.goal is some(worker) {
+    earlier = search.vacancies[link.earlier]
+    lead.trainees = earlier.trainees + if @is_trained(link.holder, earlier.post) { 0 } else { 1 }
+    lead.squared_distance = @squared_trip(worker, @posts[held].place)
+  }
+
+  search.leads.push(lead, is_better)
+  search.vacancies.push(Vacancy { post: held, link, trainees: lead.trainees })
+  true
+}
+
+fn Roster.is_trained(self, worker: Size, post: Size) -> Bool {
+  @posts[post].candidates.trained.has(worker)
+}
+
+// Goes on from the newest vacancy for as long as there's a trail. If that leads to a free worker,
+// it returns them, for what's then the newest vacancy.
+fn Roster.follow_trail(self, edit search: Search, found: Size) -> Size? {
+  loop {
+    newest = search.vacancies.size - 1
+    post = search.vacancies[newest].post
+    Trail { worker, end } = try @trails.get((found, post))
+
+    // A trainee was only worth it to get to `end`.
+    if not @free.has(end) and not @is_trained(worker, post) { return none }
+    if @free.has(worker) { return worker }
+    if not @reach(edit search, Link { holder: worker, earlier: newest }) { return none }
+  }
+}
+
+// Makes the moves of a chain that ends by giving the vacancy `last` to the free worker `end`.
+fn Roster.complete(
+  edit self,
+  search: Search,
+  last: Size,
+  end: Size,
+  pool: Pool,
+  edit attempt: Attempt,
+) {
+  first_move = attempt.moves.size
+  @move_along(search.vacancies, last, end, edit attempt.moves)
+  if pool is :trainable and search.vacancies.size > @effort.reached {
+    was_hard = search.vacancies.size - search.leads.size > @effort.tried
+
+    // The last move is into the new job, which is no use to another search.
+    for Move { worker, .. } in attempt.moves[first_move..attempt.moves.size - 1] {
+      post = @post_of[worker] else panic("a worker who was moved has a post")
+      if was_hard or worker == end or @is_trained(worker, post) {
+        @trails[(attempt.filled.size, post)] = Trail { worker, end }
+      }
+    }
+  }
+
+  attempt.filled.push(search.vacancies[0].post)
 }
 
 fn Roster.nearest_free(self, candidates: BitSet, place: Place) -> Size? {

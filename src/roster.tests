@@ -105,10 +105,11 @@ test "a supervisor who was free at the last refusal may have been hired since" {
 
 const some_roles: List<Role> = [:clerk, :clerk, :supervisor, :interpreter("Spanish")]
 
-test "a crew is refused only when no arrangement could fill it" (seed: u32) {
-  election = each(random_election(seed), with_declines(random_election(seed), seed))
-  var roster = Roster(election), filled = List<Job>(), rng = random.new(seed)
-  for _ in 0..25 {
+// Asks for random crews, and checks each answer against a general matching.
+fn expect_exact_answers(edit roster: Roster, crews: Size, seed: Int) {
+  election = copy roster.election
+  var filled = List<Job>(), rng = random.new(seed)
+  for _ in 0..crews {
     precinct = rng.below(election.precincts.size)
     crew = rng.sample(some_roles, 1 + rng.below(3))
     wanted = filled + crew.map(role => Job { precinct, role })
@@ -146,4 +147,43 @@ test "a crew is refused only when no arrangement could fill it" (seed: u32) {
     expect can_do(election.workers[number], election.precincts[job.precinct].place, job.role)
     expect jobs.count(other => other == job) == filled.count(other => other == job)
   }
+}
+
+test "a crew is refused only when no arrangement could fill it" (seed: u32) {
+  election = each(random_election(seed), with_declines(random_election(seed), seed))
+  var roster = Roster(election)
+  expect_exact_answers(edit roster, 25, seed)
+}
+
+// Nobody can go beyond the next precinct, and those with no skills live at the ends, so the chains
+// that lead to them are long.
+fn long_road(seed: Int) -> Election {
+  var rng = random.new(seed)
+  precincts =
+    List.filled_by(10, km => Precinct { ..precinct("p{km}", 10), place: along_the_road(km) })
+  skilled = List.filled_by(30, at => Worker {
+    ..walker("w{at}", Skill.all.filter(skill => skill is :clerk or rng.chance(0.4)), at / 3),
+    speaks: ["Spanish"],
+    declines: Skill.all.filter(_ => rng.chance(0.2)),
+  })
+
+  election_of(precincts, skilled + List.filled_by(4, at => walker("u{at}", [], 9 * rng.below(2))))
+}
+
+// Only a large county would leave any with the usual effort.
+fn leaving_trails(election: Election, tried: Size) -> Roster {
+  Roster { ..Roster(election), effort: Effort { reached: 0, tried } }
+}
+
+test "trails, however stale, never give a false list of trainees or hide a true one" (seed: u32) {
+  election = long_road(seed)
+  var roster = leaving_trails(election, each(0, 1000))
+  expect_exact_answers(edit roster, 60, seed)
+}
+
+test "the long road leaves trails" {
+  election = long_road(1)
+  var roster = leaving_trails(election, 0)
+  expect_exact_answers(edit roster, 60, 1)
+  expect roster.trails.size > 5
 }
