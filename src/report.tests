@@ -1,4 +1,4 @@
-import ./election { LanguageNeed }
+import ./election { Election, LanguageNeed, Precinct, Skill, Worker }
 import ./polling { allocate, choose_training }
 import ./samples { crew, election_of, precinct, spanish, worker }
 
@@ -58,4 +58,33 @@ test "there's no worst wait until a precinct opens, and a trainee's id can't add
 
     Longest
     """)
+}
+
+// Training both would not give the wait in the second line, since ann would meet the minimum first.
+fn short_of_an_interpreter(declines: [Skill]) -> Election {
+  elm = Precinct {
+    ..precinct("Elm", 0, [spanish(40)]),
+    arrivals: List.filled(10, 80),
+    contests: 12,
+    room_m2: 200,
+  }
+
+  untrained = ["ann", "bob"].map(id => Worker { ..worker(id, []), declines: copy declines })
+  both = worker("cy", [:clerk, :interpreter], ["Spanish"])
+  election_of([elm], crew(1, 1) + [both] + untrained, desks: 5, booths: 30)
+}
+
+test "the training section begins by saying that its lines aren't promises" {
+  expect text(allocate(short_of_an_interpreter([]))).contains("""
+
+    Training that would help (each line stands alone)
+      These aren't promises: a new plan may differ. Use --seats to choose whom to train.
+      Elm: train ann as clerk, toward a minimum
+      Elm: train ann as clerk and bob as clerk, to cut its worst wait to 1.1 minutes
+
+    Staff
+    """)
+
+  unwilling = text(allocate(short_of_an_interpreter(Skill.all)))
+  expect not unwilling.contains("Training") and not unwilling.contains("promises")
 }
