@@ -1,6 +1,6 @@
 import ./election { Election, LanguageNeed, Precinct, Skill, Worker }
 import ./polling { allocate, choose_training }
-import ./samples { crew, election_of, precinct, spanish, worker }
+import ./samples { crew, election_of, precinct, spanish, understaffed_town, worker }
 
 test "a closed precinct and a missing interpreter stand out" {
   precincts = [precinct("Elm", 30, [spanish(9)]), precinct("Oak", 10)]
@@ -87,4 +87,16 @@ test "the training section begins by saying that its lines aren't promises" {
 
   unwilling = text(allocate(short_of_an_interpreter(Skill.all)))
   expect not unwilling.contains("Training") and not unwilling.contains("promises")
+}
+
+test "no report offers training without that warning, with or without seats" (seed: u32) {
+  election = understaffed_town(seed)
+  seating = choose_training(election, 1)
+  (report, plan) =
+    each((text(seating.before), seating.before), (with_seats(seating, 1), seating.after))
+  lines = report.lines()
+  warning = lines.find_where(line => line.contains("These aren't promises"))
+  first_offer = lines.find_where(line => line.contains(": train "))
+  expect (first_offer is none) == plan.training.is_empty()
+  expect warning == first_offer.map(at => at - 1)
 }
