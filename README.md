@@ -26,6 +26,7 @@ The report begins like this, and then lists each precinct's staff and what's spa
       Campus lacks 1 Korean interpreter: not enough Korean interpreters
 
     Training that would help (each line stands alone)
+      These aren't promises: a new plan may differ. Use --seats to choose whom to train.
       Campus: train jin as Korean interpreter, toward a minimum
       Harbor: train gil as Spanish interpreter, to cut its worst wait to 22.7 minutes
       Downtown: train gil as Spanish interpreter, to cut its worst wait to 24.9 minutes
@@ -153,7 +154,8 @@ A wait is the expected time in line of a voter who arrives at the worst moment, 
 then for a booth and any interpreter. src/waits.stet describes the model.
 
 A training line says what the trainees could do at that precinct. If you train them and plan again,
-they go to the most urgent request that they can fill, which may be somewhere else.
+they go to the most urgent request that they can fill, which may be somewhere else. So the report's
+training section always begins by saying that its lines aren't promises. The JSON has just the lines.
 
 ## How it fills training seats
 

@@ -10,6 +10,7 @@ Minimums that can't be met
   Campus lacks 1 Korean interpreter: not enough Korean interpreters
 
 Training that would help (each line stands alone)
+  These aren't promises: a new plan may differ. Use --seats to choose whom to train.
   Campus: train jin as Korean interpreter, toward a minimum
   Harbor: train gil as Spanish interpreter, to cut its worst wait to 22.7 minutes
   Downtown: train gil as Spanish interpreter, to cut its worst wait to 24.9 minutes

@@ -6,6 +6,9 @@ import ./waits { Seconds }
 
 const tie_break = "Ties go to the precinct whose id comes first in byte order."
 
+const not_promises =
+  "These aren't promises: a new plan may differ. Use --seats to choose whom to train."
+
 pub fn text(plan: Plan) -> Text {
   sections = [
     "Longest expected waits, in minutes\n{summary(plan.assignments)}",
@@ -94,10 +97,13 @@ fn shortfall_lines(plan: Plan) -> List<Text> {
 }
 
 fn training_lines(plan: Plan) -> List<Text> {
-  plan.training.map(training => {
+  var lines: List<Text> = plan.training.map(training => {
     courses = training.courses.map(course => "{course.worker} as {role_name(course.role)}")
     "{training.precinct}: train {courses.join(" and ")}, {gain_phrase(training.gain)}"
   })
+
+  if not lines.is_empty() { lines.insert(0, not_promises) }
+  lines
 }
 
 fn staff_lines(given: Assignment) -> List<Text> {

@@ -17,6 +17,7 @@ test "a closed precinct and a missing interpreter stand out" {
       Oak lacks 1 booth: not enough supervisors
 
     Training that would help (each line stands alone)
+      These aren't promises: a new plan may differ. Use --seats to choose whom to train.
       Oak: train c4 as supervisor, so that it can open
 
     Staff

@@ -87,7 +87,7 @@ test "the seats and the training line both pass over someone who declines" {
   expect choose_training(election, 3).courses
     == [seat("bob", :clerk, "Elm"), seat("cy", :clerk, "Elm")]
   expect report.text(allocate(election)).contains(
-    "alone)\n  Elm: train bob as clerk and cy as clerk, to cut its worst wait to 2.6 minutes\n\n"
+    "whom to train.\n  Elm: train bob as clerk and cy as clerk, to cut its worst wait to 2.6 minutes\n\n"
   )
 }
 
