@@ -2,6 +2,7 @@
 import json
 import ../election { Election }
 import ../polling { allocate }
+import ../samples { multilingual_town, shuffled, varied_town }
 import ../waits
 import ./model { setup_of }
 
@@ -11,4 +12,14 @@ test "Downtown's own stations give its waits in the plan, though it lists Spanis
   riverton = json.decode<Election>(riverton_json)
   given = allocate(riverton).assignments[1]
   expect waits.estimate(riverton.precincts[1], setup_of(given), riverton.rules) == given.waits
+}
+
+test "any open precinct's own stations give its waits in the plan, whatever the order" (seed: u32) {
+  election = shuffled(each(varied_town(seed), multilingual_town(seed)), seed)
+  for given in allocate(election).assignments {
+    planned = given.waits else continue
+    site = election.precincts.first_where(site => site.id == given.precinct)
+      else panic("it's a precinct")
+    expect waits.estimate(site, setup_of(given), election.rules) == planned
+  }
 }
