@@ -30,5 +30,5 @@ pub fn Group.lines(self) -> List<Line> {
 pub fn Group.worst_wait(self, precinct: Precinct, setup: Setup, rules: Rules) -> Seconds {
   var own = Setup { ..setup, interpreters: List.filled(setup.interpreters.size, 0) }
   if self is :language(language) { own.interpreters[language] = setup.interpreters[language] }
-  waits.estimate(precinct, own, rules).worst
+  waits.for_setup(precinct, own, rules).worst
 }

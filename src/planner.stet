@@ -232,7 +232,7 @@ fn Planner.shortfalls(self) -> List<Shortfall> {
 fn Planner.waits(self, precinct: Size) -> Waits? {
   setup = @ledger.setups[precinct]
   if not setup.is_open() { return none }
-  waits.estimate(@election.precincts[precinct], setup, @election.rules)
+  waits.for_setup(@election.precincts[precinct], setup, @election.rules)
 }
 
 fn Planner.finish(self, take shortfalls: List<Shortfall>) -> Plan {

@@ -124,7 +124,7 @@ pub fn for_stage(
   // The other minimums are as urgent as the precinct's worst wait.
   claim if stage is :other_minimums {
     every request in result {
-      request.urgency == waits.estimate(precinct, setup, rules).worst
+      request.urgency == waits.for_setup(precinct, setup, rules).worst
     }
   }
 
@@ -185,7 +185,7 @@ fn for_other_minimums(
   rules: Rules,
   short: [Line],
 ) -> List<Request> {
-  now = waits.estimate(precinct, setup, rules)
+  now = waits.for_setup(precinct, setup, rules)
   short.sorted_by(line => -now.at(line)).map(line => Request { lines: [line], urgency: now.worst })
 }
 
@@ -294,7 +294,7 @@ pub fn with_other_languages(
   request: [Line],
   lines: [Line],
 ) -> List<List<Line>> {
-  now = waits.estimate(precinct, setup, rules)
+  now = waits.for_setup(precinct, setup, rules)
   languages = lines.filter(line => line is :language(_)).sorted_by(line => -now.at(line))
   own = languages.find_where(line => request.has(line)) else return []
   equipment = request.filter(line => line is :check_in | :voting)

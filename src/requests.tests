@@ -3,7 +3,7 @@ import ./samples { precinct, spanish }
 const equipment: List<Line> = [:check_in, :voting]
 
 fn worst(site: Precinct, desks: Size, booths: Size) -> Seconds {
-  waits.estimate(site, Setup { desks, booths, interpreters: [] }, Rules {}).worst
+  waits.for_setup(site, Setup { desks, booths, interpreters: [] }, Rules {}).worst
 }
 
 test "an extra is as urgent as its wait, or as fifty times its saving if that's less" {

@@ -24,8 +24,8 @@ pub fn ranked(suggestions: [Suggestion], election: Election, setups: [Setup]) ->
     }
 
     planned = setups[precinct]
-    promised = waits.estimate(site, with_later_booths(setup, planned, site, rules), rules).worst
-    saved = waits.estimate(site, planned, rules).worst - promised
+    promised = waits.for_setup(site, with_later_booths(setup, planned, site, rules), rules).worst
+    saved = waits.for_setup(site, planned, rules).worst - promised
     if saved > 0 {
       savings.push((saved, Training { precinct: site.id, courses, gain: :cuts_wait_to(promised) }))
     }

@@ -74,7 +74,7 @@ fn whole_seconds(seconds: F64) -> Seconds {
   seconds.round().to_int() else panic("the input's ranges keep a wait far below 2^63 seconds")
 }
 
-pub fn estimate(precinct: Precinct, setup: Setup, rules: Rules) -> Waits {
+pub fn for_setup(precinct: Precinct, setup: Setup, rules: Rules) -> Waits {
   require setup.is_open(), setup.interpreters.size == precinct.languages.size
   require precinct.languages.all(need => need.voters <= precinct.voters())
 

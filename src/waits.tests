@@ -8,19 +8,19 @@ fn setup_of(desks: Size, booths: Size, take interpreters: List<Size> = []) -> Se
 
 test "a steady line has the wait that queueing theory gives" {
   // One server that's busy half of the time keeps people waiting for one service time.
-  waits = estimate(precinct("Elm", 30), setup_of(1, 1000), Rules {})
+  waits = for_setup(precinct("Elm", 30), setup_of(1, 1000), Rules {})
   expect waits.check_in == 60 and waits.voting == 0 and waits.worst == 60
 }
 
 test "an overloaded line grows by its backlog each hour" {
   // 6,000 voters an hour come to desks that take 3,000, so each hour adds an hour of waiting.
-  waits = estimate(precinct("Elm", 6000), setup_of(50, 1000), Rules {})
+  waits = for_setup(precinct("Elm", 6000), setup_of(50, 1000), Rules {})
   expect waits.by_hour.map(seconds => seconds / 60) == [60, 120, 180, 240]
 }
 
 test "another desk only moves the line when the booths are the bottleneck" {
-  before = estimate(precinct("Elm", 1200), setup_of(10, 15), Rules {})
-  after = estimate(precinct("Elm", 1200), setup_of(11, 15), Rules {})
+  before = for_setup(precinct("Elm", 1200), setup_of(10, 15), Rules {})
+  after = for_setup(precinct("Elm", 1200), setup_of(11, 15), Rules {})
   expect after.check_in < before.check_in and after.voting > before.voting
   expect after.worst / 60 == 720 and before.worst / 60 == 720
 }
@@ -28,28 +28,28 @@ test "another desk only moves the line when the booths are the bottleneck" {
 test "a longer ballot makes a longer wait" {
   short = precinct("Elm", 100)
   long = Precinct { ..short, contests: 20 }
-  expect estimate(long, setup_of(3, 6), Rules {}).voting
-    > estimate(short, setup_of(3, 6), Rules {}).voting
+  expect for_setup(long, setup_of(3, 6), Rules {}).voting
+    > for_setup(short, setup_of(3, 6), Rules {}).voting
 }
 
 test "the worst wait is that of a voter who needs an interpreter" {
   elm = precinct("Elm", 30, [spanish(24)])  // One interpreter is busy half of the time.
-  waits = estimate(elm, setup_of(100, 1000, [1]), Rules {})
+  waits = for_setup(elm, setup_of(100, 1000, [1]), Rules {})
   expect waits.interpreters == [300] and waits.worst == 300
-  expect estimate(elm, setup_of(100, 1000, [0]), Rules {}).worst == 0
+  expect for_setup(elm, setup_of(100, 1000, [0]), Rules {}).worst == 0
 }
 
 test "nobody waits in an hour when nobody arrives" {
   elm = Precinct { ..precinct("Elm", 0), arrivals: [0, 600, 0] }
-  waits = estimate(elm, setup_of(1, 3), Rules {})
+  waits = for_setup(elm, setup_of(1, 3), Rules {})
   expect waits.by_hour == [0, waits.worst, 0] and waits.worst > 9 * 3600
-  expect estimate(precinct("Oak", 0, [spanish(0)]), setup_of(1, 1, [1]), Rules {}).worst == 0
+  expect for_setup(precinct("Oak", 0, [spanish(0)]), setup_of(1, 1, [1]), Rules {}).worst == 0
 }
 
 test "the largest numbers that can be given don't overflow" {
   elm = Precinct { ..precinct("Elm", 0), arrivals: List.filled(24, 65_535), contests: 65_535 }
   rules = Rules { check_in_seconds: 65_535, booth_seconds: 65_535, contest_seconds: 65_535 }
-  expect estimate(elm, setup_of(1, 1), rules).worst / 1_000_000_000_000 == 6755
+  expect for_setup(elm, setup_of(1, 1), rules).worst / 1_000_000_000_000 == 6755
 }
 
 type Few = Int where 1 <= it <= 12
@@ -65,13 +65,13 @@ test "another station never makes the worst wait longer" (
   elm.languages.push(spanish(u32(elm.voters() / 5)))
   setup = setup_of(desks, booths, [interpreters])
   larger = setup.extended([each(:check_in, :voting, :language(0))])
-  expect estimate(elm, larger, Rules {}).worst <= estimate(elm, setup, Rules {}).worst
+  expect for_setup(elm, larger, Rules {}).worst <= for_setup(elm, setup, Rules {}).worst
 }
 
 test "a rush that's let through check-in sooner isn't counted in two lines at once" {
   elm = Precinct { ..precinct("Elm", 0, [spanish(10)]), arrivals: [0, 0, 0, 51, 0] }
-  expect estimate(elm, setup_of(2, 1, [1]), Rules {}).worst
-    <= estimate(elm, setup_of(1, 1, [1]), Rules {}).worst
+  expect for_setup(elm, setup_of(2, 1, [1]), Rules {}).worst
+    <= for_setup(elm, setup_of(1, 1, [1]), Rules {}).worst
 }
 
 fn exponential(edit rng: random.Rng, mean: F64) -> F64 { -mean * (1.0 - rng.float()).ln() }
@@ -178,7 +178,7 @@ test "the estimate is within two minutes and a tenth of a voter-by-voter simulat
   desks = each(1, 2, 3, 5)
   booths = each(4, 7, 9, 14)
   simulated = play_out(elm, setup_of(desks, booths), Rules {}).worst
-  estimated = F64(estimate(elm, setup_of(desks, booths), Rules {}).worst)
+  estimated = F64(for_setup(elm, setup_of(desks, booths), Rules {}).worst)
   expect (estimated - simulated).abs() <= 120.0 + simulated / 10.0
 }
 
@@ -234,7 +234,7 @@ test "on varied precincts, each line is near a simulation, and the worst is usua
   var ratios = List<F64>()
   for seed in 0..100 {
     Site { precinct, setup, rules } = random_site(seed)
-    waits = estimate(precinct, setup, rules)
+    waits = for_setup(precinct, setup, rules)
     simulated = play_out(precinct, setup, rules)
     expect is_near(waits.worst, simulated.worst)
     expect is_near(waits.check_in, simulated.check_in) and is_near(waits.voting, simulated.voting)
@@ -291,7 +291,7 @@ test "on a long, steady day, every line settles at the wait that queueing theory
     flow.gap * busy / (1.0 - busy)
   })
 
-  waits = estimate(site.precinct, site.setup, site.rules)
+  waits = for_setup(site.precinct, site.setup, site.rules)
   for line, wait in line_waits(waits) { expect is_within_a_second(wait, expected[line]) }
   inside = expected[1..].max_by(wait => wait) else panic("there's a line for the booths")
   expect is_within_a_second(waits.worst, expected[0] + inside)
@@ -301,7 +301,7 @@ test "no hour's wait is less than the work that has piled up, however evenly vot
   seed: u32,
 ) {
   site = random_site(seed)
-  waits = estimate(site.precinct, site.setup, site.rules)
+  waits = for_setup(site.precinct, site.setup, site.rules)
   for flow in flows(site) {
     var backlog = 0.0
     for hour, voters in site.precinct.arrivals {
@@ -345,7 +345,7 @@ fn longest(waits: [F64]) -> F64 { waits.max_by(wait => wait) else panic("there's
 
 test "every wait agrees with a plain version of the model" (seed: u32) {
   site = random_site(seed)
-  waits = estimate(site.precinct, site.setup, site.rules)
+  waits = for_setup(site.precinct, site.setup, site.rules)
   batches = modeled_batches(site)
   for line, wait in line_waits(waits) {
     expect is_within_a_second(wait, longest(batches.map(batch => batch[line])))
@@ -361,10 +361,10 @@ test "every wait agrees with a plain version of the model" (seed: u32) {
 
 test "another station never makes any hour's wait longer, under any rules" (seed: u32) {
   Site { precinct, setup, rules } = random_site(seed)
-  now = estimate(precinct, setup, rules)
+  now = for_setup(precinct, setup, rules)
   languages = List.filled_by(setup.interpreters.size, language => Line.language(language))
   for line in languages + [:check_in, :voting] {
-    for hour, wait in estimate(precinct, setup.extended([line]), rules).by_hour {
+    for hour, wait in for_setup(precinct, setup.extended([line]), rules).by_hour {
       expect wait <= now.by_hour[hour]
     }
   }

@@ -11,7 +11,7 @@ const riverton_json: [u8] = embed "../../examples/riverton.json"
 test "Downtown's own stations give its waits in the plan, though it lists Spanish first" {
   riverton = json.decode<Election>(riverton_json)
   given = allocate(riverton).assignments[1]
-  expect waits.estimate(riverton.precincts[1], setup_of(given), riverton.rules) == given.waits
+  expect waits.for_setup(riverton.precincts[1], setup_of(given), riverton.rules) == given.waits
 }
 
 test "any open precinct's own stations give its waits in the plan, whatever the order" (seed: u32) {
@@ -20,6 +20,6 @@ test "any open precinct's own stations give its waits in the plan, whatever the 
     planned = given.waits else continue
     site = election.precincts.first_where(site => site.id == given.precinct)
       else panic("it's a precinct")
-    expect waits.estimate(site, setup_of(given), election.rules) == planned
+    expect waits.for_setup(site, setup_of(given), election.rules) == planned
   }
 }

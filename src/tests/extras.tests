@@ -25,7 +25,7 @@ test "booths are shared in the way that makes the worst wait shortest" {
       var longest = 0
       for at, share in [elm, oak, booths - elm - oak] {
         setup = Setup { desks: 1, booths: share, interpreters: [] }
-        longest = max(longest, waits.estimate(precincts[at], setup, Rules {}).worst)
+        longest = max(longest, waits.for_setup(precincts[at], setup, Rules {}).worst)
       }
 
       best = min(best, longest)
@@ -93,12 +93,12 @@ test "nothing is left spare that could shorten a wait" (seed: u32) {
   expect is_possible(election, setups)
   for at, site in election.precincts {
     if plan.assignments[at].waits is none { continue }
-    expect plan.assignments[at].waits == waits.estimate(site, setups[at], election.rules)
+    expect plan.assignments[at].waits == waits.for_setup(site, setups[at], election.rules)
     lines: List<Line> = [:check_in, :voting]
     for line in lines + List.filled_by(site.languages.size, language => Line.language(language)) {
       var larger = copy setups
       larger[at] = setups[at].extended([line])
-      if waits.estimate(site, larger[at], election.rules).worst < worst(plan.assignments[at]) {
+      if waits.for_setup(site, larger[at], election.rules).worst < worst(plan.assignments[at]) {
         expect not is_possible(election, larger)
       }
     }

@@ -76,12 +76,12 @@ pub fn group_waits(site: Precinct, setup: Setup, rules: Rules) -> List<Int> {
     if setup.interpreters[at] == 0 or need.voters == 0 { continue }
     others -= Int(need.voters)
     alone = Setup { ..setup, interpreters: [setup.interpreters[at]] }
-    worst_waits.push(waits.estimate(Precinct { ..site, languages: [need] }, alone, rules).worst)
+    worst_waits.push(waits.for_setup(Precinct { ..site, languages: [need] }, alone, rules).worst)
   }
 
   if others > 0 {
     plain = Setup { ..setup, interpreters: [] }
-    worst_waits.push(waits.estimate(Precinct { ..site, languages: [] }, plain, rules).worst)
+    worst_waits.push(waits.for_setup(Precinct { ..site, languages: [] }, plain, rules).worst)
   }
 
   worst_waits
@@ -125,7 +125,7 @@ fn first_interpreters(site: Precinct, precinct: Size, setup: Setup) -> List<Offe
 }
 
 fn other_minimums(site: Precinct, precinct: Size, setup: Setup, rules: Rules) -> List<Offer> {
-  now = waits.estimate(site, setup, rules)
+  now = waits.for_setup(site, setup, rules)
   var found = List<Offer>()
   if setup.desks < site.min_desks {
     found.push(Offer {

@@ -199,7 +199,7 @@ fn gain_from(refusal: Refusal, election: Election, plan: Plan) -> Gain {
     setup.booths += 1
   }
 
-  :cuts_wait_to(waits.estimate(site, setup, election.rules).worst)
+  :cuts_wait_to(waits.for_setup(site, setup, election.rules).worst)
 }
 
 // The request itself and, if it's for an extra interpreter, the same with each set of the languages
@@ -355,7 +355,7 @@ test "if training could staff a station that cuts a worst wait, at least that mu
       if line is :check_in and setups[at].desks < site.min_desks { continue }
       var larger = copy setups
       larger[at] = setups[at].extended([line])
-      later = waits.estimate(site, larger[at], election.rules).worst
+      later = waits.for_setup(site, larger[at], election.rules).worst
       if later < now.worst and is_possible(all_trained(election), larger) {
         expect advice.any(training => training.gain is :cuts_wait_to(wait) and wait <= later)
       }
