@@ -47,6 +47,8 @@
 15. The order of the input never changes who is trained.
 16. The reserve is never used just to shorten a wait, and neither a training line nor a seat counts on it
     for that. It isn't spare. Less is held back than was asked for only if the minimums took the rest.
+17. The estimate for an open precinct's own stations is exactly its waits in the plan, whatever the order
+    of its languages.
 
 ## Other rules that a user would notice
 - A precinct that can't open gets nothing at all, and each of its minimums is reported with the reason
@@ -99,5 +101,7 @@
 - "Short of" names whatever was refused to any group there, even one that doesn't have the worst wait.
 - Ids and languages that differ only in case or surrounding space count as the same, so two such ids
   are refused.
+- The estimate refuses a language that the precinct doesn't list even with a count of 0. If there's also
+  one that's given twice, that's the one it names.
 - An election is one day of up to 24 hours, and the lines are served to the end after it closes.
   Hourly arrivals, contests, areas, minimums and the rules' times and ratios go up to 65,535.

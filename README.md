@@ -72,8 +72,28 @@ pub fn closed_precincts(election: Election) -> List<Text> {
 `polling.choose_training(election, seats)` makes the same choice as `--seats`, and returns a `Seating`
 (src/plan.stet).
 
-`waits.estimate` gives the waits for a setup that you want to try by hand. It needs a desk, a booth
-and a count of interpreters for each of the precinct's languages, and panics otherwise.
+`waits.estimate` gives the waits for a setup that you want to try by hand. For an open precinct's own
+stations, they're exactly its waits in the plan.
+
+```stet
+import ./election { Precinct, Rules }
+import ./waits { InterpreterCount, Stations, Waits }
+
+// For Riverton's Downtown, `worst` is 1,598 seconds, and `interpreters` is [89, 194].
+pub fn try_by_hand(downtown: Precinct, rules: Rules) -> Waits {
+  interpreters: List<InterpreterCount> = [
+    InterpreterCount { language: "Spanish", count: 3 },
+    InterpreterCount { language: "Korean", count: 1 },
+  ]
+  waits.estimate(downtown, Stations { desks: 4, booths: 31, interpreters }, rules)
+}
+```
+
+Name the languages in any order. Case and surrounding space don't matter, and one that you leave out has
+no interpreter. The waits for them come in byte order, as in a plan, so here Korean's is first. It
+fails with a `waits.BadLanguage`, which names the language, if one is given twice or the precinct
+doesn't list it. It panics without a desk and a booth, or if the precinct itself lists a language twice
+or has more voters for one than arrive.
 
 The library and its command are one project, so another project can't `stet add` it.
 
@@ -209,6 +229,8 @@ With 40 precincts and 320 workers, the slowest of some 30 other towns took 24 s 
 - No more courses are listed than there are seats. The plans before and after are exactly what
   `allocate` gives without and with the listed courses. Adding those skills to the workers, and printing
   the plans, are only tested.
+- `waits.estimate` refuses a language that's given twice or isn't listed, and nothing else. Which one it
+  names, and the waits that it gives, are only tested.
 - In making a plan, none of the five stages begins until the one before it has ended.
 
 The other proofs are each about one part of the planner, and **not about the finished plan.** That the
@@ -280,6 +302,7 @@ program's own estimate of waits.
   test/seats.sh checks that ten seats for 40 precincts and 320 workers take under a minute.
 - The waits, which haven't been compared with a real election. They agree to the second with a plain
   version of the same model, and with the formula for a steady line at one station.
+- `waits.estimate` gives each open precinct's waits in the plan, with the languages in any order.
 - How near the waits are to a voter-by-voter simulation. On a hundred varied precincts, each is between
   two thirds and twice the simulated wait, give or take a minute, and the worst wait is typically 15%
   too long. They run longest where many stations barely keep up, and shortest for voters who wait for

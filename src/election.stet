@@ -87,6 +87,9 @@ pub Problem is Shown {
 
 pub fn Precinct.voters(self) -> Int { @arrivals.sum(voters => Int(voters)) }
 
+// Puts the languages in byte order, as a plan lists them.
+pub fn Precinct.sort_languages(edit self) { @languages.sort_by(need => need.language[..]) }
+
 // How many booths the room would hold beside these desks. It's 0 if they don't fit themselves.
 pub fn Precinct.room_for_booths(self, desks: Size, rules: Rules) -> Size {
   max(@room_m2 - desks * rules.desk_m2, 0) / rules.booth_m2
@@ -126,12 +129,13 @@ pub fn Election.sorted(self) -> Election {
 
   var sorted = copy self
   sorted.precincts.sort_by(precinct => precinct.id[..])
-  for edit precinct in sorted.precincts { precinct.languages.sort_by(need => need.language[..]) }
+  for edit precinct in sorted.precincts { precinct.sort_languages() }
   sorted.workers.sort_by(worker => worker.id[..])
   sorted
 }
 
-fn first_repeat(names: [Name]) -> Text? {
+// Returns the first name that's the same as an earlier one, apart from case and surrounding space.
+pub fn first_repeat(names: [Name]) -> Text? {
   claim (result is none) == promises.are_different(names)
 
   var seen = Set<Text>()

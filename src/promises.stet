@@ -25,6 +25,12 @@ pub spec fn are_different(names: [Name]) -> Bool {
   names.all_distinct(name => unicode.name_key(name))
 }
 
+pub spec fn lists_language(precinct: Precinct, language: Name) -> Bool {
+  any need in precinct.languages {
+    unicode.name_key(need.language) == unicode.name_key(language)
+  }
+}
+
 pub spec fn is_within_limit(worker: Worker, place: Place) -> Bool {
   limit = worker.max_travel_m else return true
   east = place.x - worker.home.x
