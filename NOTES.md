@@ -1,10 +1,9 @@
 # Notes
 
 ## Open questions
-1. Should the reserve be held back even where a precinct would stay closed, or below a minimum? The
-   ticket only says "even where they would shorten a wait", and rule 4 lets no minimum be called
-   impossible that could be met. So the minimums come first, and the plan shows what's left in reserve.
-   With 5 desks, all 5 asked for in reserve and one precinct, it opens, and 4 are held back.
+1. Does a costly desk stop waiting when its precinct is refused a booth together with another station?
+   The ticket says that the wait ends "once it's refused a booth". Here only a booth alone counts, as a
+   minimum or as an extra, since that's what the desk is waiting for.
 
 ## Rules that must always hold
 1. Nobody is given two jobs, and no desk or booth is promised to two precincts. So a supervisor who
@@ -46,7 +45,8 @@
     and there are no more courses than seats. A course gives one skill, and never a language.
 15. The order of the input never changes who is trained.
 16. The reserve is never used just to shorten a wait, and neither a training line nor a seat counts on it
-    for that. It isn't spare. Less is held back than was asked for only if the minimums took the rest.
+    for that. It isn't spare. Minimums come before the reserve, so less is held back than was asked for
+    if they took the rest, and only then. The plan shows what's really held back.
 17. The estimate for an open precinct's own stations is exactly its waits in the plan, whatever the order
     of its languages.
 
@@ -60,9 +60,8 @@
 - Of a precinct's extras that are equally urgent and save as much for each station, the smaller goes
   first. After that it's the languages' groups before everyone else, and an interpreter before a desk
   before a booth.
-- A costly desk waits until its precinct is refused a booth alone, as a minimum or as an extra. Being
-  refused a booth together with another station doesn't count. The desk then has its own urgency again,
-  but the staff for it may have gone elsewhere in the meantime.
+- Once its precinct is refused a booth, a costly desk is as urgent as any other. But the staff for it
+  may have gone elsewhere in the meantime.
 - A job goes to the nearest free worker, and then to the first id. A later move may send someone
   farther, but never beyond their limit.
 - An extra is never undone, so more training can make a plan worse. In examples/riverton.json, training

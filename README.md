@@ -254,6 +254,8 @@ interpreter.
 - **Asking for extras.** An extra is only asked for if, by the estimate, it shortens the wait of a group
   that's above the target. That every such extra is asked for is only tested. So are the estimate, who's
   in each group, and **that the worst wait goes first.**
+- **Putting off a costly desk.** If a precinct wants a booth alone, each request for a costly desk comes
+  after that one, and no request is dropped. Which desks are costly is only tested.
 - **Breaking ties.** Precincts are sorted by id. Of two requests, the more urgent goes first, or else the
   one from the earlier precinct.
 
@@ -283,7 +285,9 @@ The list of trainees has an audit of its own (src/seat_audit.stet), which an emp
 src/tests/model.tests plans a town from nothing, with a separate matching algorithm. It uses the
 program's own estimate of waits.
 - The minimums are met in the published order, and extras go to the worst wait of any group that they
-  can shorten. Every precinct gets the same stations as in the model.
+  can shorten, apart from a costly desk. Every precinct gets the same stations as in the model.
+- In a small room with booths to spare and no target, one more desk never costs a group over five
+  minutes more than it saves another.
 - Listing a language that nobody needs changes no other unmet minimum, at any precinct. No missing desk
   could be staffed by releasing the idle interpreters.
 - A minimum is only reported if it can't be met without undoing another, and the reason that's given
@@ -299,6 +303,7 @@ program's own estimate of waits.
 - Declining courses changes nobody's job, and declining a skill that the worker has changes nothing.
 - The seats go to exactly the courses that the steps above give, by a slow model with its own way of
   comparing plans (src/tests/seats_model.tests). The order of the input doesn't change who is trained.
+  Given enough seats, equal precincts that are short of clerks aren't left an hour worse than they could be.
   test/seats.sh checks that ten seats for 40 precincts and 320 workers take under a minute.
 - The waits, which haven't been compared with a real election. They agree to the second with a plain
   version of the same model, and with the formula for a steady line at one station.
@@ -308,7 +313,7 @@ program's own estimate of waits.
   too long. They run longest where many stations barely keep up, and shortest for voters who wait for
   both a booth and an interpreter. One sample precinct is within two minutes and a tenth, but about one
   in six isn't.
-- The report's text, on a few fixed towns.
+- The report's text, on a few fixed towns, and its warning about training lines, on random ones.
 - A county with 5,000 precincts and 30,000 workers, which takes a few seconds. With five languages at
   every precinct and short travel limits it takes about 11, or 5 if everyone declines all training.
   test/languages.sh checks that it's at most ten times as long, with the same staff and stations. The
