@@ -58,7 +58,7 @@ type Trail { worker: Size, end: Size }
 
 // What a search must have cost to leave a trail, and to leave one through someone who'd have to be
 // trained. Lower figures save time, but the training lines then name more people.
-type Effort { reached: Size = 100, tried: Size = 1000 }
+type Effort { reached: Size = 300, tried: Size = 1000 }
 
 // No more than `spare` of these workers can ever be found for new posts that draw only on them.
 // Without this, one leftover clerk would send every precinct that needs two on a long search.
