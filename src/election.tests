@@ -1,4 +1,4 @@
-import ./samples { election_of, precinct, spanish, worker }
+import ./samples { election_of, korean, precinct, spanish, worker }
 
 test "an election with nothing in it is valid" { election_of([], []).validate() }
 
@@ -16,7 +16,7 @@ test "a precinct lists a language once" {
 
 test "the voters who need an interpreter are among those who arrive" {
   election_of([precinct("Elm", 10, [spanish(40)])], []).validate()
-  crowded = precinct("Elm", 10, [spanish(40), LanguageNeed { language: "Korean", voters: 1 }])
+  crowded = precinct("Elm", 10, [spanish(40), korean(1)])
   expect election_of([crowded], []).validate() fails :too_many_need_interpreters("Elm")
 }
 

@@ -1,6 +1,7 @@
 // These tests run the real main on a simulated machine.
 import server/scenarios { CommandResult, run_command, write_file }
 import ./plan { Plan }
+import ./samples { riverton_json }
 
 const village = """
   \{"desks": 1, "booths": 2,
@@ -29,20 +30,19 @@ test "the election comes from a file or from standard input" with scenarios {
   })
 }
 
-const riverton: [u8] = embed "../examples/riverton.json"
 const riverton_report: [u8] = embed "../examples/riverton.txt"
 
 test "the README's example" with scenarios {
   with_tool(() => {
-    write_file("riverton.json", riverton)
+    write_file("riverton.json", riverton_json)
     expect run_command("riverton.json") == CommandResult { stdout: riverton_report.utf8_lossy() }
   })
 }
 
 test "the seats come first, and then the report for the election with those skills" with scenarios {
   with_tool(() => {
-    write_file("riverton.json", riverton)
-    trained = riverton.utf8_lossy()
+    write_file("riverton.json", riverton_json)
+    trained = riverton_json.utf8_lossy()
       .replace(`["clerk"], "speaks": ["Korean"]`, `["clerk", "interpreter"], "speaks": ["Korean"]`)
       .replace(
         `8000, "skills": ["clerk"], "speaks"`,
@@ -84,7 +84,7 @@ test "the seats' JSON has the courses and both plans" with scenarios {
       stdout: "\{\"courses\":{courses},\"before\":{before},\"after\":{after}}\n",
     }
 
-    expect run_command("--json --seats 1", input: riverton.utf8_lossy()).stdout.starts_with(
+    expect run_command("--json --seats 1", input: riverton_json.utf8_lossy()).stdout.starts_with(
       `{"courses":[{"worker":"jin","role":{"interpreter":"Korean"},"precinct":"Campus"}],"before":{`
     )
   })
@@ -159,7 +159,7 @@ test "the Spare section says what's held back, if the election has a reserve" wi
       == ["0 desks and 13 booths", "in reserve: 4 desks and 0 booths", "workers: c2, c3"]
     expect spare_section(elm_reserving(`{"desks": 5, "booths": 30}`))
       == ["0 desks and 0 booths", "in reserve: 4 desks and 29 booths", "workers: c2, c3"]
-    reserving = riverton.utf8_lossy()
+    reserving = riverton_json.utf8_lossy()
       .replace(`"booths": 62,`, `"booths": 62, "reserve": {"desks": 2, "booths": 4},`)
     expect spare_section(reserving) == ["0 desks and 0 booths", "in reserve: 2 desks and 4 booths"]
   })

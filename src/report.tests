@@ -1,6 +1,9 @@
-import ./election { Election, LanguageNeed, Precinct, Skill, Worker }
+import ./election { Election, Precinct, Skill, Worker }
 import ./polling { allocate, choose_training }
-import ./samples { crew, election_of, precinct, spanish, understaffed_town, worker }
+import ./samples {
+  all_day, ann_and_bob, crew, election_of, korean, precinct, small_town, spanish, understaffed_town,
+  worker,
+}
 
 test "a closed precinct and a missing interpreter stand out" {
   precincts = [precinct("Elm", 30, [spanish(9)]), precinct("Oak", 10)]
@@ -39,11 +42,8 @@ test "an id can't add a line to the report" {
 }
 
 test "the wait for an interpreter is that of the language with the longest line" {
-  (korean, spanish_voters) = each((u32(24), u32(8)), (u32(8), u32(24)))
-  elm = precinct("Elm", 30, [
-    LanguageNeed { language: "Korean", voters: korean },
-    spanish(spanish_voters),
-  ])
+  (korean_voters, spanish_voters) = each((u32(24), u32(8)), (u32(8), u32(24)))
+  elm = precinct("Elm", 30, [korean(korean_voters), spanish(spanish_voters)])
   plan = allocate(election_of([elm], crew(1, 8, 1) + [worker("k0", [:interpreter], ["Korean"])]))
   expect wait_cells(plan.assignments[0])[2] == "5.0"
 }
@@ -63,16 +63,9 @@ test "there's no worst wait until a precinct opens, and a trainee's id can't add
 
 // Training both would not give the wait in the second line, since ann would meet the minimum first.
 fn short_of_an_interpreter(declines: [Skill]) -> Election {
-  elm = Precinct {
-    ..precinct("Elm", 0, [spanish(40)]),
-    arrivals: List.filled(10, 80),
-    contests: 12,
-    room_m2: 200,
-  }
-
-  untrained = ["ann", "bob"].map(id => Worker { ..worker(id, []), declines: copy declines })
+  untrained = ann_and_bob().map(person => Worker { ..person, declines: copy declines })
   both = worker("cy", [:clerk, :interpreter], ["Spanish"])
-  election_of([elm], crew(1, 1) + [both] + untrained, desks: 5, booths: 30)
+  small_town([all_day("Elm", 80, [spanish(40)])], crew(1, 1) + [both] + untrained)
 }
 
 test "the training section begins by saying that its lines aren't promises" {

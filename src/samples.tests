@@ -1,5 +1,6 @@
 // Builds the small elections that the tests share.
 import graph
+import json
 import random
 import ./election { Election, LanguageNeed, Name, Place, Precinct, Reserve, Rules, Skill, Worker }
 import ./roles { Role }
@@ -20,6 +21,24 @@ pub fn precinct(id: Str, hourly: u16, take languages: List<LanguageNeed> = []) -
   }
 }
 
+// A precinct of 200 square metres that's equally busy all day. With this ballot a booth takes 15
+// voters an hour.
+pub fn all_day(
+  id: Str,
+  hourly: u16,
+  take languages: List<LanguageNeed> = [],
+  hours: Size = 10,
+) -> Precinct {
+  Precinct {
+    ..precinct(id, hourly, languages),
+    arrivals: List.filled(hours, hourly),
+    contests: 12,
+    room_m2: 200,
+  }
+}
+
+pub fn korean(voters: u32) -> LanguageNeed { LanguageNeed { language: "Korean", voters } }
+
 pub fn spanish(voters: u32) -> LanguageNeed { LanguageNeed { language: "Spanish", voters } }
 
 pub fn worker(id: Str, skills: [Skill], speaks: [Str] = []) -> Worker {
@@ -32,6 +51,9 @@ pub fn crew(supervisors: Size, clerks: Size, spanish_interpreters: Size = 0) -> 
     + List.filled_by(spanish_interpreters, at => worker("i{at}", [:interpreter], ["Spanish"]))
 }
 
+// Two workers who have no skills.
+pub fn ann_and_bob() -> List<Worker> { [worker("ann", []), worker("bob", [])] }
+
 pub fn election_of(
   precincts: [Precinct],
   workers: [Worker],
@@ -40,6 +62,15 @@ pub fn election_of(
 ) -> Election {
   Election { desks, booths, precincts: copy precincts, workers: copy workers }
 }
+
+// An election with 5 desks and 30 booths.
+pub fn small_town(precincts: [Precinct], workers: [Worker], reserve: Reserve? = none) -> Election {
+  Election { ..election_of(precincts, workers, desks: 5, booths: 30), reserve }
+}
+
+pub const riverton_json: [u8] = embed "../examples/riverton.json"
+
+pub fn riverton() -> Election { json.decode<Election>(riverton_json) }
 
 // The same town, where some of the workers decline some skills, even ones that they have.
 pub fn with_declines(town: Election, seed: Int) -> Election {

@@ -1,6 +1,5 @@
-import ./election { LanguageNeed }
 import ./polling { allocate }
-import ./samples { crew, election_of, precinct, spanish }
+import ./samples { crew, election_of, korean, precinct, spanish }
 
 fn planned(election: Election) -> Score { of(election, allocate(election)) }
 
@@ -30,7 +29,7 @@ test "a closed precinct counts for its voters, and not for its minimums" {
 }
 
 test "an open precinct counts each kind of minimum that it lacks" {
-  languages = [LanguageNeed { language: "Korean", voters: 0 }, spanish(7)]
+  languages = [korean(0), spanish(7)]
   elm = Precinct { ..precinct("Elm", 2, languages), min_desks: 3, min_booths: 5 }
   expect planned(election_of([elm], crew(1, 2), booths: 2)) == Score {
     voters_without_interpreter: 7,

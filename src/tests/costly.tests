@@ -1,18 +1,12 @@
 // A desk mustn't take the floor space of booths that the voters need more.
-import json
-import ../election { Election, Precinct, Rules }
+import ../election { Election, Precinct }
 import ../polling { allocate }
-import ../samples { cramped_town, crew, election_of, precinct, spanish, worker }
+import ../samples { all_day, cramped_town, crew, election_of, riverton, spanish, worker }
 import ./model { group_waits, setup_of }
 
 // Its room holds 2 desks and 12 booths, or 3 and 10.
 fn elm() -> Precinct {
-  Precinct {
-    ..precinct("Elm", 0, [spanish(200)]),
-    arrivals: List.filled(10, 120),
-    contests: 20,
-    room_m2: 48,
-  }
+  Precinct { ..all_day("Elm", 120, [spanish(200)]), contests: 20, room_m2: 48 }
 }
 
 fn town(site: Precinct, clerks: Size = 8, booths: u32 = 30) -> Election {
@@ -48,10 +42,8 @@ test "a desk isn't costly if the room holds enough booths beside it" {
   expect equipment(town(Precinct { ..elm(), room_m2: 57 })) == [(3, 13)]
 }
 
-const riverton_json: [u8] = embed "../../examples/riverton.json"
-
 test "Riverton's Harbor keeps its booths, and its clerks go to Hillside" {
-  election = json.decode<Election>(riverton_json)
+  election = riverton()
   expect equipment(election) == [(3, 13), (4, 31), (2, 12), (2, 4), (1, 2)]
   harbor = setup_of(allocate(election).assignments[2])
   expect group_waits(election.precincts[2], harbor, election.rules).map(minutes) == ["44.4", "22.7"]

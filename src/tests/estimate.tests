@@ -1,14 +1,8 @@
 // Trying a setup by hand, as README.md offers.
-import json
 import random
-import ../election { Election }
 import ../polling { allocate }
-import ../samples { multilingual_town, shuffled, varied_town }
+import ../samples { multilingual_town, riverton, shuffled, varied_town }
 import ../waits { BadLanguage, InterpreterCount, Stations, Waits }
-
-const riverton_json: [u8] = embed "../../examples/riverton.json"
-
-fn riverton() -> Election { json.decode<Election>(riverton_json) }
 
 fn downtown_with(counts: [(Str, Int)]) -> Waits {
   interpreters = counts.map(((language, count)) => InterpreterCount { language, count })

@@ -1,9 +1,9 @@
-import ../election { Election, LanguageNeed, Precinct, Rules }
+import ../election { Election, Precinct, Rules }
 import ../plan { Assignment }
 import ../polling { allocate }
 import ../samples {
-  cramped_town, crew, election_of, precinct, random_election, spanish, varied_town, with_reserve,
-  worker,
+  cramped_town, crew, election_of, korean, precinct, random_election, spanish, varied_town,
+  with_reserve, worker,
 }
 import ../setup { Line, Setup }
 import ../waits
@@ -54,9 +54,9 @@ test "a desk and a booth are added together when neither helps alone" {
 }
 
 test "two languages with equal lines both get another interpreter" {
-  elm = precinct("Elm", 50, [spanish(90), LanguageNeed { language: "Korean", voters: 90 }])
-  korean = ["k0", "k1"].map(id => worker(id, [:interpreter], ["Korean"]))
-  given = allocate(election_of([elm], crew(1, 2, 2) + korean)).assignments[0]
+  elm = precinct("Elm", 50, [spanish(90), korean(90)])
+  speakers = ["k0", "k1"].map(id => worker(id, [:interpreter], ["Korean"]))
+  given = allocate(election_of([elm], crew(1, 2, 2) + speakers)).assignments[0]
   expect given.interpreters.map(team => team.workers.size) == [2, 2]
 }
 

@@ -1,21 +1,12 @@
 // One group's long wait mustn't hide another's at the same precinct.
-import ../election { Election, LanguageNeed, Precinct, Rules }
+import ../election { Election, Precinct, Rules }
 import ../plan { Assignment }
 import ../polling { allocate }
-import ../samples { crew, election_of, precinct, spanish, worker }
+import ../samples { all_day, crew, election_of, korean, spanish, worker }
 import ../waits { Waits }
 
-fn all_day(id: Str, hourly: u16, take languages: List<LanguageNeed> = []) -> Precinct {
-  Precinct {
-    ..precinct(id, hourly, languages),
-    arrivals: List.filled(12, hourly),
-    contests: 12,
-    room_m2: 200,
-  }
-}
-
 // Its line for one interpreter is over five hours long.
-fn elm() -> Precinct { all_day("Elm", 100, [spanish(200)]) }
+fn elm() -> Precinct { all_day("Elm", 100, [spanish(200)], hours: 12) }
 
 fn waits_of(given: Assignment) -> Waits { given.waits else panic("the precinct is open") }
 
@@ -35,13 +26,15 @@ test "a group's extras stop at the target, though another group is above it" {
 }
 
 test "scarce booths go to the worst wait for a booth, whatever the wait for an interpreter" {
-  plan = allocate(election_of([elm(), all_day("Oak", 30)], crew(2, 8, 1), desks: 10, booths: 14))
+  plan = allocate(
+    election_of([elm(), all_day("Oak", 30, hours: 12)], crew(2, 8, 1), desks: 10, booths: 14)
+  )
   expect plan.assignments[0].booths >= 8
   expect plan.assignments.all(given => minutes(waits_of(given).voting) <= 3.0)
 }
 
 test "a second language gets its interpreters, though the first has the worst wait" {
-  site = all_day("Elm", 100, [LanguageNeed { language: "Korean", voters: 300 }, spanish(200)])
+  site = all_day("Elm", 100, [korean(300), spanish(200)], hours: 12)
   workers = crew(1, 8, 3) + [worker("k0", [:interpreter], ["Korean"])]
   given = allocate(election_of([site], workers, desks: 10)).assignments[0]
   expect given.interpreters.map(team => team.workers.size) == [1, 3]
@@ -59,12 +52,12 @@ test "identical groups take turns, and the first id gets the odd booth" {
 }
 
 test "a group with no voters gets no booths" {
-  site = all_day("Elm", 20, [spanish(240)])
+  site = all_day("Elm", 20, [spanish(240)], hours: 12)
   expect allocate(election_of([site], crew(1, 2, 1), desks: 10)).assignments[0].booths == 1
 }
 
 test "with no languages, each precinct is one group" {
-  precincts = [all_day("Elm", 100), all_day("Oak", 30)]
+  precincts = [all_day("Elm", 100, hours: 12), all_day("Oak", 30, hours: 12)]
   plan = allocate(election_of(precincts, crew(2, 8), desks: 10, booths: 14))
   expect plan.assignments.map(given => (given.desks, given.booths)) == [(3, 9), (1, 5)]
 }

@@ -2,25 +2,17 @@
 import ../election { Election, LanguageNeed, Precinct, Worker }
 import ../plan { Assignment, Course, Shortfall, Training }
 import ../polling { allocate }
-import ../samples { blanket_town, crew, election_of, precinct, random_election, worker }
+import ../samples {
+  all_day, blanket_town, crew, election_of, korean, precinct, random_election, small_town, worker,
+}
 import ./model { is_for_nobody, is_possible, setup_of }
 
-fn korean(voters: u32) -> LanguageNeed { LanguageNeed { language: "Korean", voters } }
-
-fn site(id: Str, hourly: u16, take languages: List<LanguageNeed>, min_desks: Int = 1) -> Precinct {
-  Precinct {
-    ..precinct(id, hourly, languages),
-    arrivals: List.filled(10, hourly),
-    contests: 12,
-    room_m2: 200,
-    min_desks,
-  }
-}
+fn needing_two_desks(site: Precinct) -> Precinct { Precinct { ..site, min_desks: 2 } }
 
 // Kim can be a clerk or the Korean interpreter.
 fn with_kim(precincts: [Precinct], others: [Worker]) -> Election {
   kim = worker("kim", [:clerk, :interpreter], ["Korean"])
-  election_of(precincts, others + [kim], desks: 5, booths: 30)
+  small_town(precincts, others + [kim])
 }
 
 fn lacks_korean(id: Str) -> Shortfall {
@@ -39,32 +31,32 @@ fn lacks_desk(id: Str) -> Shortfall {
 fn kim_interprets(given: Assignment) -> Bool { given.interpreters[0].workers == ["kim"] }
 
 test "a language that nobody needs gets its interpreter when there are enough clerks" {
-  plan = allocate(with_kim([site("Elm", 100, [korean(0)], min_desks: 2)], crew(1, 4)))
+  plan = allocate(with_kim([needing_two_desks(all_day("Elm", 100, [korean(0)]))], crew(1, 4)))
   elm = plan.assignments[0]
   expect elm.desks == 2 and elm.booths == 21 and kim_interprets(elm)
   expect plan.shortfalls.is_empty()
 }
 
 test "an interpreter for even one voter comes before a second required desk" {
-  plan = allocate(with_kim([site("Elm", 100, [korean(1)], min_desks: 2)], crew(1, 3)))
+  plan = allocate(with_kim([needing_two_desks(all_day("Elm", 100, [korean(1)]))], crew(1, 3)))
   expect plan.assignments[0].desks == 1 and kim_interprets(plan.assignments[0])
   expect plan.shortfalls == [lacks_desk("Elm")]
 }
 
 test "an idle interpreter comes before an extra desk" {
-  plan = allocate(with_kim([site("Elm", 100, [korean(0)])], crew(1, 3)))
+  plan = allocate(with_kim([all_day("Elm", 100, [korean(0)])], crew(1, 3)))
   expect plan.assignments[0].desks == 1 and kim_interprets(plan.assignments[0])
   expect plan.spare_workers == ["c2"] and plan.shortfalls.is_empty()
 }
 
 test "a clerk who couldn't staff the required desk alone is an idle interpreter" {
-  plan = allocate(with_kim([site("Elm", 100, [korean(0)], min_desks: 2)], crew(1, 2)))
+  plan = allocate(with_kim([needing_two_desks(all_day("Elm", 100, [korean(0)]))], crew(1, 2)))
   expect kim_interprets(plan.assignments[0])
   expect plan.shortfalls == [lacks_desk("Elm")]
 }
 
 test "the only idle interpreter goes to the first id, though the other precinct is busier" {
-  precincts = [site("Elm", 50, [korean(0)]), site("Ash", 20, [korean(0)])]
+  precincts = [all_day("Elm", 50, [korean(0)]), all_day("Ash", 20, [korean(0)])]
   plan = allocate(
     with_kim(if each(true, false) { precincts.reversed() } else { copy precincts }, crew(2, 4))
   )
@@ -78,7 +70,7 @@ fn worst_minutes(given: Assignment) -> Text {
 }
 
 test "an idle interpreter doesn't take the clerk of a required desk" {
-  plan = allocate(with_kim([site("Elm", 100, [korean(0)], min_desks: 2)], crew(1, 3)))
+  plan = allocate(with_kim([needing_two_desks(all_day("Elm", 100, [korean(0)]))], crew(1, 3)))
   elm = plan.assignments[0]
   expect worst_minutes(elm) == "2.6"
   expect elm.desks == 2 and elm.booths == 21 and elm.clerks.has("kim")
@@ -86,7 +78,7 @@ test "an idle interpreter doesn't take the clerk of a required desk" {
 }
 
 test "an idle interpreter doesn't take the clerk of another precinct's required desk" {
-  precincts = [site("Ash", 20, [korean(0)]), site("Elm", 100, [], min_desks: 2)]
+  precincts = [all_day("Ash", 20, [korean(0)]), needing_two_desks(all_day("Elm", 100))]
   plan = allocate(with_kim(precincts, crew(2, 5)))
   expect plan.assignments.map(given => (given.desks, given.booths)) == [(1, 9), (2, 21)]
   expect plan.assignments.map(worst_minutes) == ["0.6", "2.6"]
@@ -110,7 +102,7 @@ test "the first id's idle languages all come before the next id's, in byte order
 }
 
 test "training a clerk is suggested where it would release the idle interpreter from a desk" {
-  elm = site("Elm", 100, [korean(0)], min_desks: 2)
+  elm = needing_two_desks(all_day("Elm", 100, [korean(0)]))
   plan = allocate(with_kim([elm], crew(1, 3) + [worker("ann", [])]))
   courses: List<Course> = [Course { worker: "ann", role: :clerk }]
   expect plan.shortfalls == [lacks_korean("Elm")]

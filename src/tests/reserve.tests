@@ -1,26 +1,13 @@
-// The cases from the ticket that added the reserve, those where a minimum needs it, and random
-// towns.
-import json
-import ../election { Election, Precinct, Reserve, Worker }
+// Equipment is held back for breakdowns, ahead of any extra but never at the cost of a minimum.
+import ../election { Election, Precinct, Reserve }
 import ../plan { Assignment, Plan, Seat, Shortfall }
 import ../polling { allocate, choose_training }
 import ../samples {
-  crew, election_of, precinct, random_election, varied_town, with_reserve, worker, busy_town,
+  all_day, ann_and_bob, busy_town, crew, precinct, random_election, riverton, small_town,
+  varied_town, with_reserve,
 }
 
-const riverton_json: [u8] = embed "../../examples/riverton.json"
-
-fn site(id: Str) -> Precinct {
-  Precinct { ..precinct(id, 0), arrivals: List.filled(10, 100), contests: 12, room_m2: 200 }
-}
-
-fn town(precincts: [Precinct], workers: [Worker], reserve: Reserve?) -> Election {
-  Election { ..election_of(precincts, workers, desks: 5, booths: 30), reserve }
-}
-
-fn elm(reserve: Reserve?) -> Election { town([site("Elm")], crew(1, 4), reserve) }
-
-fn ann_and_bob() -> List<Worker> { [worker("ann", []), worker("bob", [])] }
+fn elm(reserve: Reserve?) -> Election { small_town([all_day("Elm", 100)], crew(1, 4), reserve) }
 
 // Each precinct's desks and booths.
 fn equipment(plan: Plan) -> List<(Int, Int)> {
@@ -36,7 +23,7 @@ fn worst_minutes(given: Assignment) -> Text {
 
 test "Riverton's reserve takes its spare desks, and booths from three precincts" {
   reserve = Reserve { desks: 2, booths: 4 }
-  plan = allocate(Election { ..json.decode<Election>(riverton_json), reserve })
+  plan = allocate(Election { ..riverton(), reserve })
   expect equipment(plan) == [(4, 11), (4, 30), (2, 12), (1, 3), (1, 2)]
   expect plan.assignments.map(worst_minutes) == ["20.0", "26.6", "44.4", "20.9", "2.2"]
   expect spares(plan) == (0, 0) and plan.reserve == reserve
@@ -66,7 +53,10 @@ test "desks are held back though they'd shorten a wait" {
 }
 
 test "the first id gets the odd booth that the reserve leaves" {
-  plan = allocate(town([site("Elm"), site("Ash")], crew(2, 8), Reserve { booths: 15 }))
+  plan = allocate(small_town([all_day("Elm", 100), all_day("Ash", 100)], crew(2, 8), Reserve {
+    booths: 15,
+  }))
+
   expect plan.assignments.map(given => given.precinct) == ["Ash", "Elm"]
   expect equipment(plan) == [(2, 8), (2, 7)]
   expect plan.assignments.map(worst_minutes) == ["5.0", "13.4"]
@@ -74,14 +64,14 @@ test "the first id gets the odd booth that the reserve leaves" {
 
 test "clerks are trained for an extra desk only if it isn't in reserve" {
   workers = crew(1, 2) + ann_and_bob()
-  three = choose_training(town([site("Elm")], workers, Reserve { desks: 3 }), 2)
+  three = choose_training(small_town([all_day("Elm", 100)], workers, Reserve { desks: 3 }), 2)
   expect three.courses
     == ["ann", "bob"].map(id => Seat { worker: id, role: :clerk, precinct: "Elm" })
   expect worst_minutes(three.before.assignments[0]) == "406.8"
   expect worst_minutes(three.after.assignments[0]) == "2.6"
   expect [three.before, three.after].all(plan => plan.reserve == Reserve { desks: 3 })
 
-  four = choose_training(town([site("Elm")], workers, Reserve { desks: 4 }), 2)
+  four = choose_training(small_town([all_day("Elm", 100)], workers, Reserve { desks: 4 }), 2)
   expect four.courses.is_empty() and four.after == four.before and four.before.training.is_empty()
 }
 
@@ -101,22 +91,22 @@ test "a precinct opens even if everything was asked for in reserve" {
 }
 
 test "higher minimums take what they need from the reserve, and no more" {
-  required = Precinct { ..site("Elm"), min_desks: 2, min_booths: 6 }
-  plan = allocate(town([required], crew(1, 8), Reserve { desks: 4, booths: 26 }))
+  required = Precinct { ..all_day("Elm", 100), min_desks: 2, min_booths: 6 }
+  plan = allocate(small_town([required], crew(1, 8), Reserve { desks: 4, booths: 26 }))
   expect equipment(plan) == [(2, 6)] and plan.shortfalls.is_empty()
   expect spares(plan) == (0, 0) and plan.reserve == Reserve { desks: 3, booths: 24 }
 }
 
 test "a minimum is only short of desks once the reserve has none" {
-  required = Precinct { ..site("Elm"), min_desks: 6 }
-  plan = allocate(town([required], crew(2, 12), Reserve { desks: 2, booths: 3 }))
+  required = Precinct { ..all_day("Elm", 100), min_desks: 6 }
+  plan = allocate(small_town([required], crew(2, 12), Reserve { desks: 2, booths: 3 }))
   expect plan.shortfalls
     == [Shortfall { precinct: "Elm", need: :desks, missing: 1, obstacle: :desks }]
   expect plan.reserve == Reserve { booths: 3 }
 }
 
 test "training may count on the reserve to open a precinct" {
-  election = town([site("Elm")], crew(1, 0) + ann_and_bob(), Reserve { desks: 5 })
+  election = small_town([all_day("Elm", 100)], crew(1, 0) + ann_and_bob(), Reserve { desks: 5 })
   seating = choose_training(election, 2)
   expect seating.before.shortfalls.map(short => short.obstacle) == [:staff(:clerk), :staff(:clerk)]
   expect seating.before.training.map(line => line.gain) == [:opens]

@@ -1,30 +1,12 @@
-// The tickets' cases for training seats.
-import json
-import ../election { Election, LanguageNeed, Precinct, Skill, Worker }
+// Who gets the training seats in some fixed towns. seats_model.tests tries random ones.
+import ../election { Precinct, Worker }
 import ../plan { Plan, Seat, Seating }
 import ../polling { allocate, choose_training }
 import ../report
 import ../roles { Role }
-import ../samples { crew, election_of, precinct, spanish, worker }
-
-const riverton_json: [u8] = embed "../../examples/riverton.json"
-
-fn riverton() -> Election { json.decode<Election>(riverton_json) }
-
-fn site(id: Str, hourly: u16, take languages: List<LanguageNeed> = []) -> Precinct {
-  Precinct {
-    ..precinct(id, 0, languages),
-    arrivals: List.filled(10, hourly),
-    contests: 12,
-    room_m2: 200,
-  }
+import ../samples {
+  all_day, ann_and_bob, crew, election_of, precinct, riverton, small_town, spanish, worker,
 }
-
-fn town(precincts: [Precinct], clerks: Size, others: [Worker]) -> Election {
-  election_of(precincts, crew(1, clerks) + others, desks: 5, booths: 30)
-}
-
-fn ann_and_bob() -> List<Worker> { [worker("ann", []), worker("bob", [])] }
 
 fn seat(id: Str, role: Role, at: Str) -> Seat { Seat { worker: id, role, precinct: at } }
 
@@ -73,7 +55,7 @@ test "with no seats, the plan stays as it is" {
 }
 
 test "a desk's two clerks are trained together or not at all" {
-  election = town([site("Elm", 100)], 2, ann_and_bob())
+  election = small_town([all_day("Elm", 100)], crew(1, 2) + ann_and_bob())
   one = choose_training(election, 1)
   expect one.courses.is_empty() and worst_waits(one) == "406.8 to 406.8"
   two = choose_training(election, each(2, 65_535))
@@ -83,7 +65,8 @@ test "a desk's two clerks are trained together or not at all" {
 
 test "the seats and the training line both pass over someone who declines" {
   ann = Worker { ..worker("ann", []), declines: [:clerk] }
-  election = town([site("Elm", 100)], 2, [ann, worker("bob", []), worker("cy", [])])
+  election =
+    small_town([all_day("Elm", 100)], crew(1, 2) + [ann, worker("bob", []), worker("cy", [])])
   expect choose_training(election, 3).courses
     == [seat("bob", :clerk, "Elm"), seat("cy", :clerk, "Elm")]
   expect report.text(allocate(election)).contains(
@@ -92,18 +75,18 @@ test "the seats and the training line both pass over someone who declines" {
 }
 
 test "nobody is trained for a wait that's within the target, or under a minute" {
-  var election = town([site("Elm", 50)], 2, ann_and_bob())
+  var election = small_town([all_day("Elm", 50)], crew(1, 2) + ann_and_bob())
   seating = choose_training(election, 2)
   expect seating.courses == [seat("ann", :clerk, "Elm"), seat("bob", :clerk, "Elm")]
   expect worst_waits(seating) == "5.1 to 0.4"
   election.rules.target_wait_seconds = 600
   expect choose_training(election, 2).courses.is_empty()
-  quiet = choose_training(town([site("Elm", 20)], 2, ann_and_bob()), 2)
+  quiet = choose_training(small_town([all_day("Elm", 20)], crew(1, 2) + ann_and_bob()), 2)
   expect quiet.courses.is_empty() and worst_waits(quiet) == "0.6 to 0.6"
 }
 
 test "opening a precinct comes before any wait" {
-  election = town([site("Elm", 100), site("Ash", 5)], 5, ann_and_bob())
+  election = small_town([all_day("Elm", 100), all_day("Ash", 5)], crew(1, 5) + ann_and_bob())
   one = choose_training(election, 1)
   expect one.before.assignments[0].waits is none and one.after.assignments[0].waits is not none
   expect one.courses == [seat("ann", :supervisor, "Elm")] and worst_waits(one) == "2.6 to 406.8"
@@ -113,8 +96,8 @@ test "opening a precinct comes before any wait" {
 }
 
 test "a second seat lets the only Spanish speaker change courses" {
-  precincts = [site("Elm", 20, [spanish(20)]), site("Ash", 5)]
-  election = town(precincts, 4, [worker("ann", [], ["Spanish"]), worker("bob", [])])
+  precincts = [all_day("Elm", 20, [spanish(20)]), all_day("Ash", 5)]
+  election = small_town(precincts, crew(1, 4) + [worker("ann", [], ["Spanish"]), worker("bob", [])])
   one = choose_training(election, 1)
   expect one.courses == [seat("ann", :supervisor, "Elm")] and unmet(one) == (3, 1)
   two = choose_training(election, 2)
@@ -133,7 +116,7 @@ fn outcomes(plan: Plan) -> List<Text> {
 
 test "seconds lost at one precinct don't outweigh hours saved at another" {
   untrained = ["ann", "bob", "cy", "di"].map(id => worker(id, []))
-  precincts = [site("Elm", 100), site("Ash", 100)]
+  precincts = [all_day("Elm", 100), all_day("Ash", 100)]
   election = election_of(precincts, crew(2, 4) + untrained, desks: 5, booths: 24)
   ten = choose_training(election, 10)
   expect outcomes(ten.before) == ["Ash 1 12 406.9", "Elm 1 12 406.9"]
@@ -146,8 +129,8 @@ test "seconds lost at one precinct don't outweigh hours saved at another" {
 }
 
 test "the longest waits that the input allows can still be compared" {
-  elm = Precinct { ..site("Elm", 0), arrivals: List.filled(24, 65_535), contests: 65_535 }
-  var election = town([elm], 2, ann_and_bob())
+  elm = Precinct { ..all_day("Elm", 0), arrivals: List.filled(24, 65_535), contests: 65_535 }
+  var election = small_town([elm], crew(1, 2) + ann_and_bob())
   election.rules.check_in_seconds = 65_535
   election.rules.contest_seconds = 65_535
   expect choose_training(election, 2).courses
@@ -155,6 +138,6 @@ test "the longest waits that the input allows can still be compared" {
 }
 
 test "an election that contradicts itself is refused" {
-  election = town([site("Elm", 20)], 2, [worker("ann", []), worker("Ann", [])])
+  election = small_town([all_day("Elm", 20)], crew(1, 2) + [worker("ann", []), worker("Ann", [])])
   expect choose_training(election, each(0, 1)) fails :repeated_worker("Ann")
 }

@@ -1,9 +1,9 @@
-import ../election { Election, LanguageNeed, Place, Precinct, Skill, Worker }
+import ../election { Election, Place, Precinct, Worker }
 import ../plan { Assignment, Course, Gain, Plan, Training }
 import ../polling { allocate }
 import ../roles { Role }
 import ../samples {
-  all_trained, blanket_town, busy_town, cramped_town, crew, election_of, multilingual_town,
+  all_trained, blanket_town, busy_town, cramped_town, crew, election_of, korean, multilingual_town,
   precinct, random_election, spanish, varied_town, with_declines, with_reserve, worker,
 }
 import ../setup { Line, Setup }
@@ -100,9 +100,8 @@ test "the training that saves the most time comes first" {
 }
 
 fn two_languages(korean_voters: u32, spanish_voters: u32, others: [Worker]) -> Election {
-  korean = LanguageNeed { language: "Korean", voters: korean_voters }
   workers = crew(1, 8, 1) + [worker("k0", [:interpreter], ["Korean"])] + others
-  election_of([precinct("Elm", 50, [korean, spanish(spanish_voters)])], workers)
+  election_of([precinct("Elm", 50, [korean(korean_voters), spanish(spanish_voters)])], workers)
 }
 
 test "two languages with long lines are both in the suggestion that cuts the worst wait most" {
