@@ -1,6 +1,6 @@
 import ./samples { precinct, spanish }
 
-const equipment: List<Line> = [:check_in, :voting]
+const desk_and_booth: List<Line> = [:check_in, :voting]
 
 fn worst(site: Precinct, desks: Size, booths: Size) -> Seconds {
   waits.for_setup(site, Setup { desks, booths, interpreters: [] }, Rules {}).worst
@@ -12,7 +12,7 @@ test "an extra is as urgent as its wait, or as fifty times its saving if that's 
   saving = wait - worst(elm, 1, 9)
   expect 0 < 50 * saving < wait
   setup = Setup { desks: 1, booths: 8, interpreters: [] }
-  wanted = for_stage(:extras, elm, setup, Rules {}, equipment)
+  wanted = for_stage(:extras, elm, setup, Rules {}, desk_and_booth)
   expect wanted.has(Request { lines: [:check_in], urgency: wait })
   expect wanted.has(Request { lines: [:voting], urgency: 50 * saving })
 }
@@ -22,7 +22,7 @@ test "a wait that's exactly the target gets no extras, and one a second longer d
   over = each(0, 1)
   rules = Rules { target_wait_seconds: u32(worst(elm, 1, 3) - over) }
   setup = Setup { desks: 1, booths: 3, interpreters: [] }
-  expect for_stage(:extras, elm, setup, rules, equipment).is_empty() == (over == 0)
+  expect for_stage(:extras, elm, setup, rules, desk_and_booth).is_empty() == (over == 0)
 }
 
 // Whether a third desk is costly, in the place of two booths.

@@ -2,6 +2,7 @@
 import ../election { Election, Precinct }
 import ../polling { allocate }
 import ../samples { all_day, cramped_town, crew, election_of, riverton, spanish, worker }
+import ./figures { equipment, minutes }
 import ./model { group_waits, setup_of }
 
 // Its room holds 2 desks and 12 booths, or 3 and 10.
@@ -13,38 +14,32 @@ fn town(site: Precinct, clerks: Size = 8, booths: u32 = 30) -> Election {
   election_of([site], crew(1, clerks, 1), desks: 5, booths: booths)
 }
 
-fn equipment(election: Election) -> List<(Int, Int)> {
-  allocate(election).assignments.map(given => (given.desks, given.booths))
-}
-
 // The worst wait of each group at the first precinct, in seconds.
 fn first_waits(election: Election) -> List<Int> {
   group_waits(election.precincts[0], setup_of(allocate(election).assignments[0]), election.rules)
 }
 
-fn minutes(seconds: Int) -> Text { (F64(seconds) / 60.0).to_fixed(1) }
-
 test "four more clerks don't cost most voters 92 minutes to save a few of them 4" {
   election = town(elm(), each(4, 8))
-  expect equipment(election) == [(2, 12)]
+  expect equipment(allocate(election)) == [(2, 12)]
   expect first_waits(election).map(minutes) == ["429.6", "38.7"]
 }
 
 test "a costly desk isn't left spare once a booth has been refused" {
-  expect equipment(town(elm(), booths: 10)) == [(3, 10)]
+  expect equipment(allocate(town(elm(), booths: 10))) == [(3, 10)]
 }
 
 test "a costly desk that's a minimum is still given" {
-  expect equipment(town(Precinct { ..elm(), min_desks: 3 })) == [(3, 10)]
+  expect equipment(allocate(town(Precinct { ..elm(), min_desks: 3 }))) == [(3, 10)]
 }
 
 test "a desk isn't costly if the room holds enough booths beside it" {
-  expect equipment(town(Precinct { ..elm(), room_m2: 57 })) == [(3, 13)]
+  expect equipment(allocate(town(Precinct { ..elm(), room_m2: 57 }))) == [(3, 13)]
 }
 
 test "Riverton's Harbor keeps its booths, and its clerks go to Hillside" {
   election = riverton()
-  expect equipment(election) == [(3, 13), (4, 31), (2, 12), (2, 4), (1, 2)]
+  expect equipment(allocate(election)) == [(3, 13), (4, 31), (2, 12), (2, 4), (1, 2)]
   harbor = setup_of(allocate(election).assignments[2])
   expect group_waits(election.precincts[2], harbor, election.rules).map(minutes) == ["44.4", "22.7"]
 }

@@ -1,5 +1,4 @@
 import ../election { Election, Precinct, Rules }
-import ../plan { Assignment }
 import ../polling { allocate }
 import ../samples {
   cramped_town, crew, election_of, korean, precinct, random_election, spanish, varied_town,
@@ -7,9 +6,8 @@ import ../samples {
 }
 import ../setup { Line, Setup }
 import ../waits
+import ./figures { worst_seconds }
 import ./model { group_waits, is_possible, setup_of, staffed_lines }
-
-fn worst(given: Assignment) -> Int { given.waits?.worst else panic("the precinct is open") }
 
 test "booths are shared in the way that makes the worst wait shortest" {
   precincts = [
@@ -32,7 +30,7 @@ test "booths are shared in the way that makes the worst wait shortest" {
     }
   }
 
-  expect plan.assignments.map(worst).max() == best
+  expect plan.assignments.map(worst_seconds).max() == best
 }
 
 test "a quiet precinct's minimum comes before a busy one's extras" {
@@ -76,13 +74,15 @@ test "a precinct that's stuck at check-in doesn't drain the booths" {
   // This takes ten booths to keep up.
   slow_ballot = Precinct { ..precinct("Oak", 40), contests: 56 }
   plan = allocate(election_of([precinct("Elm", 200), slow_ballot], crew(2, 4), booths: 17))
-  expect worst(plan.assignments[0]) > 9 * 3600 and worst(plan.assignments[1]) < 20 * 60
+  expect worst_seconds(plan.assignments[0]) > 9 * 3600
+    and worst_seconds(plan.assignments[1]) < 20 * 60
 }
 
 test "extras stop at the target wait" {
   election = election_of([precinct("Elm", 100)], crew(9, 40))
   plan = allocate(Election { ..election, rules: Rules { target_wait_seconds: 600 } })
-  expect 200 < worst(plan.assignments[0]) <= 600 and plan.assignments[0].held_back_by.is_empty()
+  expect 200 < worst_seconds(plan.assignments[0]) <= 600
+    and plan.assignments[0].held_back_by.is_empty()
   expect plan.spare_booths > allocate(election).spare_booths
 }
 
@@ -98,7 +98,8 @@ test "nothing is left spare that could shorten a wait" (seed: u32) {
     for line in lines + List.filled_by(site.languages.size, language => Line.language(language)) {
       var larger = copy setups
       larger[at] = setups[at].extended([line])
-      if waits.for_setup(site, larger[at], election.rules).worst < worst(plan.assignments[at]) {
+      if waits.for_setup(site, larger[at], election.rules).worst
+          < worst_seconds(plan.assignments[at]) {
         expect not is_possible(election, larger)
       }
     }

@@ -1,22 +1,16 @@
 // One group's long wait mustn't hide another's at the same precinct.
 import ../election { Election, Precinct, Rules }
-import ../plan { Assignment }
 import ../polling { allocate }
 import ../samples { all_day, crew, election_of, korean, spanish, worker }
-import ../waits { Waits }
+import ./figures { equipment, minutes, waits_of, worst_minutes }
 
 // Its line for one interpreter is over five hours long.
 fn elm() -> Precinct { all_day("Elm", 100, [spanish(200)], hours: 12) }
 
-fn waits_of(given: Assignment) -> Waits { given.waits else panic("the precinct is open") }
-
-// To a tenth, as in the report.
-fn minutes(seconds: Int) -> F64 { (F64(seconds) / 6.0).round() / 10.0 }
-
 test "voters who need no interpreter get booths, though the worst wait stays" {
   given = allocate(election_of([elm()], crew(1, 8, 1), desks: 10)).assignments[0]
   expect given.booths >= 20 and given.desks == 4
-  expect minutes(waits_of(given).voting) <= 0.2 and minutes(waits_of(given).worst) == 316.8
+  expect waits_of(given).voting < 15 and worst_minutes(given) == "316.8"
 }
 
 test "a group's extras stop at the target, though another group is above it" {
@@ -30,7 +24,7 @@ test "scarce booths go to the worst wait for a booth, whatever the wait for an i
     election_of([elm(), all_day("Oak", 30, hours: 12)], crew(2, 8, 1), desks: 10, booths: 14)
   )
   expect plan.assignments[0].booths >= 8
-  expect plan.assignments.all(given => minutes(waits_of(given).voting) <= 3.0)
+  expect plan.assignments.all(given => waits_of(given).voting < 183)
 }
 
 test "a second language gets its interpreters, though the first has the worst wait" {
@@ -39,8 +33,8 @@ test "a second language gets its interpreters, though the first has the worst wa
   given = allocate(election_of([site], workers, desks: 10)).assignments[0]
   expect given.interpreters.map(team => team.workers.size) == [1, 3]
   waits = waits_of(given)
-  expect minutes(waits.interpreters[1]) == 1.4
-  expect minutes(waits.voting) <= 0.2 and minutes(waits.worst) == 799.2
+  expect minutes(waits.interpreters[1]) == "1.4"
+  expect waits.voting < 15 and minutes(waits.worst) == "799.2"
 }
 
 test "identical groups take turns, and the first id gets the odd booth" {
@@ -59,5 +53,5 @@ test "a group with no voters gets no booths" {
 test "with no languages, each precinct is one group" {
   precincts = [all_day("Elm", 100, hours: 12), all_day("Oak", 30, hours: 12)]
   plan = allocate(election_of(precincts, crew(2, 8), desks: 10, booths: 14))
-  expect plan.assignments.map(given => (given.desks, given.booths)) == [(3, 9), (1, 5)]
+  expect equipment(plan) == [(3, 9), (1, 5)]
 }

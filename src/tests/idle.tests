@@ -5,6 +5,7 @@ import ../polling { allocate }
 import ../samples {
   all_day, blanket_town, crew, election_of, korean, precinct, random_election, small_town, worker,
 }
+import ./figures { equipment, worst_minutes }
 import ./model { is_for_nobody, is_possible, setup_of }
 
 fn needing_two_desks(site: Precinct) -> Precinct { Precinct { ..site, min_desks: 2 } }
@@ -64,11 +65,6 @@ test "the only idle interpreter goes to the first id, though the other precinct 
   expect plan.shortfalls == [lacks_korean("Elm")]
 }
 
-fn worst_minutes(given: Assignment) -> Text {
-  seconds = given.waits?.worst else panic("the precinct is open")
-  (F64(seconds) / 60.0).to_fixed(1)
-}
-
 test "an idle interpreter doesn't take the clerk of a required desk" {
   plan = allocate(with_kim([needing_two_desks(all_day("Elm", 100, [korean(0)]))], crew(1, 3)))
   elm = plan.assignments[0]
@@ -80,7 +76,7 @@ test "an idle interpreter doesn't take the clerk of a required desk" {
 test "an idle interpreter doesn't take the clerk of another precinct's required desk" {
   precincts = [all_day("Ash", 20, [korean(0)]), needing_two_desks(all_day("Elm", 100))]
   plan = allocate(with_kim(precincts, crew(2, 5)))
-  expect plan.assignments.map(given => (given.desks, given.booths)) == [(1, 9), (2, 21)]
+  expect equipment(plan) == [(1, 9), (2, 21)]
   expect plan.assignments.map(worst_minutes) == ["0.6", "2.6"]
   expect plan.shortfalls == [lacks_korean("Ash")]
 }

@@ -1,25 +1,16 @@
 // Equipment is held back for breakdowns, ahead of any extra but never at the cost of a minimum.
 import ../election { Election, Precinct, Reserve }
-import ../plan { Assignment, Plan, Seat, Shortfall }
+import ../plan { Plan, Seat, Shortfall }
 import ../polling { allocate, choose_training }
 import ../samples {
-  all_day, ann_and_bob, busy_town, crew, precinct, random_election, riverton, small_town,
-  varied_town, with_reserve,
+  all_day, ann_and_bob, busy_town, crew, random_election, riverton, small_town, varied_town,
+  with_reserve,
 }
+import ./figures { equipment, worst_minutes }
 
 fn elm(reserve: Reserve?) -> Election { small_town([all_day("Elm", 100)], crew(1, 4), reserve) }
 
-// Each precinct's desks and booths.
-fn equipment(plan: Plan) -> List<(Int, Int)> {
-  plan.assignments.map(given => (given.desks, given.booths))
-}
-
 fn spares(plan: Plan) -> (Int, Int) { (plan.spare_desks, plan.spare_booths) }
-
-fn worst_minutes(given: Assignment) -> Text {
-  waits = given.waits else panic("the precinct is open")
-  (F64(waits.worst) / 60.0).to_fixed(1)
-}
 
 test "Riverton's reserve takes its spare desks, and booths from three precincts" {
   reserve = Reserve { desks: 2, booths: 4 }

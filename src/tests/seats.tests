@@ -4,19 +4,14 @@ import ../plan { Plan, Seat, Seating }
 import ../polling { allocate, choose_training }
 import ../report
 import ../roles { Role }
-import ../samples {
-  all_day, ann_and_bob, crew, election_of, precinct, riverton, small_town, spanish, worker,
-}
+import ../samples { all_day, ann_and_bob, crew, election_of, riverton, small_town, spanish, worker }
+import ./figures { longest_seconds, minutes, worst_minutes }
 
 fn seat(id: Str, role: Role, at: Str) -> Seat { Seat { worker: id, role, precinct: at } }
 
 // The worst waits before and after, in minutes.
 fn worst_waits(seating: Seating) -> Text {
-  worst = [seating.before, seating.after].map(plan => {
-    plan.assignments.filter_map(given => given.waits?.worst).max() else panic("a precinct is open")
-  })
-
-  worst.map(seconds => (F64(seconds) / 60.0).to_fixed(1)).join(" to ")
+  "{minutes(longest_seconds(seating.before))} to {minutes(longest_seconds(seating.after))}"
 }
 
 fn unmet(seating: Seating) -> (Int, Int) {
@@ -109,8 +104,7 @@ test "a second seat lets the only Spanish speaker change courses" {
 // Each precinct's desks, booths and worst wait.
 fn outcomes(plan: Plan) -> List<Text> {
   plan.assignments.map(given => {
-    waits = given.waits else panic("the precinct is open")
-    "{given.precinct} {given.desks} {given.booths} {(F64(waits.worst) / 60.0).to_fixed(1)}"
+    "{given.precinct} {given.desks} {given.booths} {worst_minutes(given)}"
   })
 }
 

@@ -1,11 +1,12 @@
 // A slow model of how training seats are filled, written from the rules in README.md. It gets each
 // plan from `allocate`, and shares nothing with the search or with its scores.
 import ../election { Election, Skill }
-import ../plan { Plan, Seating }
+import ../plan { Seating }
 import ../polling { allocate, choose_training }
 import ../samples {
   all_trained, busy_town, short_of_clerks, shuffled, understaffed_town, with_declines, with_reserve,
 }
+import ./figures { longest_seconds }
 import ./model
 
 // A worker's id and the name of a skill, so these sort as courses do.
@@ -155,14 +156,10 @@ test "the listed skills give the plan shown, which is better, and needs every on
   }
 }
 
-fn worst_wait(plan: Plan) -> Int {
-  plan.assignments.filter_map(given => given.waits?.worst).max() else panic("a precinct is open")
-}
-
 test "with seats for all, equal precincts don't wait an hour longer than they have to" (seed: u32) {
   election = short_of_clerks(seed)
   seating = choose_training(election, u16(election.workers.size))
-  expect worst_wait(seating.after) < worst_wait(allocate(all_trained(election))) + 3600
+  expect longest_seconds(seating.after) < longest_seconds(allocate(all_trained(election))) + 3600
 }
 
 test "each trainee is listed once, for a new skill that they're willing to learn and will use" (
