@@ -111,7 +111,7 @@ fn with_target(election: Election, target_wait_seconds: u32) -> Election {
 }
 
 // A random town, often with a target, and with a precinct where everyone needs an interpreter.
-fn random_town(seed: Int) -> Election {
+fn town_with_target(seed: Int) -> Election {
   targets: List<u32> = [0, 0, 60, 600, 3600]
   var election = with_target(random_election(seed), targets[seed % targets.size])
   edit site = election.precincts[0]
@@ -123,7 +123,8 @@ fn random_town(seed: Int) -> Election {
 }
 
 test "nothing is left spare that could shorten any group's wait above the target" (seed: u32) {
-  election = each(random_town(seed), with_reserve(random_town(seed), seed), cramped_town(seed))
+  election =
+    each(town_with_target(seed), with_reserve(town_with_target(seed), seed), cramped_town(seed))
   setups = allocate(election).assignments.map(setup_of)
   for at, site in election.precincts {
     if not setups[at].is_open() { continue }
@@ -142,9 +143,9 @@ test "nothing is left spare that could shorten any group's wait above the target
 
 test "each extra goes to the worst wait that it can shorten, of any group anywhere" (seed: u32) {
   election = each(
-    random_town(seed),
+    town_with_target(seed),
     varied_town(seed),
-    with_reserve(random_town(seed), seed),
+    with_reserve(town_with_target(seed), seed),
     with_reserve(varied_town(seed), seed),
     cramped_town(seed),
   )

@@ -1,14 +1,13 @@
 import ../election { Election, Place, Precinct, Rules, Worker }
 import ../plan { Obstacle, Plan, Shortfall }
 import ../polling { allocate }
-import ../roles { Role }
 import ../roster { Job }
 import ../samples {
-  blanket_town, can_all_be_filled, crew, election_of, precinct, random_election, spanish, unfilled,
-  varied_town, with_reserve, worker,
+  blanket_town, crew, election_of, precinct, random_election, spanish, unfilled, varied_town,
+  with_reserve, worker,
 }
-import ../setup { Line }
-import ./model { Refusal, is_for_nobody, setup_of }
+import ../setup { Line, Setup }
+import ./model { Refusal, is_for_nobody, is_possible, setup_of }
 
 test "an election with no precincts leaves everything spare" {
   plan = allocate(election_of([], crew(1, 1), 3, 4))
@@ -70,53 +69,43 @@ test "a supervisor who could go anywhere is kept for the remote precinct" {
   expect plan.assignments.map(given => given.supervisors) == [["zed"], ["s0"]]
 }
 
-// The required stations at one precinct.
-data Required { desks: Int, booths: Int, languages: List<Text> }
-
-// Whether all of these could be had at once, worked out from the rules alone.
-fn is_possible(election: Election, wanted: [Required]) -> Bool {
-  rules = election.rules
-  var jobs = List<Job>()
-  for precinct, Required { desks, booths, languages } in wanted {
-    if desks * rules.desk_m2 + booths * rules.booth_m2 > election.precincts[precinct].room_m2 {
-      return false
-    }
-
-    for _ in 0..desks * rules.clerks_per_desk { jobs.push(Job { precinct, role: :clerk }) }
-    for _ in 0..desks.ceil_div(rules.desks_per_supervisor) {
-      jobs.push(Job { precinct, role: :supervisor })
-    }
-
-    for language in languages { jobs.push(Job { precinct, role: :interpreter(language) }) }
-  }
-
-  wanted.sum(site => site.desks) <= election.desks
-    and wanted.sum(site => site.booths) <= election.booths
-    and can_all_be_filled(election, jobs)
+// The setup that has just the precinct's minimums.
+fn minimum_of(site: Precinct) -> Setup {
+  interpreters: List<Size> = List.filled(site.languages.size, 1)
+  Setup { desks: site.min_desks, booths: site.min_booths, interpreters }
 }
 
 // What the plan gives toward the minimums, leaving out any extras.
-fn minimums_met(election: Election, plan: Plan) -> List<Required> {
+fn minimums_met(election: Election, plan: Plan) -> List<Setup> {
   List.filled_by(election.precincts.size, at => {
     given = plan.assignments[at]
-    Required {
+    Setup {
       desks: min(given.desks, election.precincts[at].min_desks),
       booths: min(given.booths, election.precincts[at].min_booths),
-      languages: given.interpreters
-        .filter(team => team.workers.size > 0)
-        .map(team => "{team.language}"),
+      interpreters: given.interpreters.map(team => min(team.workers.size, 1)),
     }
   })
+}
+
+// The position of a shortfall's precinct, and the line there that's short.
+fn locate(shortfall: Shortfall, election: Election) -> (Size, Line) {
+  at = election.precincts.find_where(site => site.id == shortfall.precinct)
+    else panic("a shortfall names a precinct")
+  line: Line = match shortfall.need {
+    :desks => :check_in
+    :booths => :voting
+    :interpreter(language) => :language(
+      election.precincts[at].languages.find_where(need => need.language == language)
+        else panic("it's listed")
+    )
+  }
+
+  (at, line)
 }
 
 test "there's a shortfall only if the minimums can't all be met" (seed: u32) {
   election = random_election(seed)
-  everything = election.precincts.map(site => Required {
-    desks: site.min_desks,
-    booths: site.min_booths,
-    languages: site.languages.map(need => "{need.language}"),
-  })
-
+  everything = election.precincts.map(minimum_of)
   expect allocate(election).shortfalls.is_empty() == is_possible(election, everything)
 }
 
@@ -124,19 +113,13 @@ test "no shortfall could be eased by taking back every extra" (seed: u32) {
   election = random_election(seed)
   plan = allocate(election)
   for shortfall in plan.shortfalls {
+    (at, line) = locate(shortfall, election)
     var wanted = minimums_met(election, plan)
-    at = election.precincts.find_where(site => site.id == shortfall.precinct)
-      else panic("a shortfall names a precinct")
-    edit site = wanted[at]
-    match shortfall.need {
-      :desks => site.desks += 1
-      :booths => site.booths += 1
-      :interpreter(language) => site.languages.push(language)
-    }
+    wanted[at] = wanted[at].extended([line])
 
     // Anything at a closed precinct needs it to open.
-    site.desks = max(site.desks, 1)
-    site.booths = max(site.booths, 1)
+    wanted[at].desks = max(wanted[at].desks, 1)
+    wanted[at].booths = max(wanted[at].booths, 1)
     expect not is_possible(election, wanted)
   }
 }
@@ -201,19 +184,9 @@ fn expect_true_reasons(town: Election) {
   election = without_extras(town)
   refusals = model.run(election).refusals
   for shortfall in allocate(election).shortfalls {
-    site = election.precincts.first_where(site => site.id == shortfall.precinct)
-      else panic("a shortfall names a precinct")
-    line: Line = match shortfall.need {
-      :desks => :check_in
-      :booths => :voting
-      :interpreter(language) => :language(
-        site.languages.find_where(need => need.language == language) else panic("it's listed")
-      )
-    }
-
+    (at, line) = locate(shortfall, election)
     refusal = refusals.first_where(
-      refusal => election.precincts[refusal.precinct].id == site.id
-        and (refusal.stage is :opening or refusal.lines == [line])
+      refusal => refusal.precinct == at and (refusal.stage is :opening or refusal.lines == [line])
     ) else panic("the model met this minimum")
     expect explains(shortfall.obstacle, refusal, election)
   }

@@ -105,7 +105,7 @@ test "training may count on the reserve to open a precinct" {
   expect seating.after.shortfalls.is_empty() and seating.after.reserve == Reserve { desks: 4 }
 }
 
-fn any_town(seed: Int) -> Election {
+fn town_with_reserve(seed: Int) -> Election {
   with_reserve(each(random_election(seed), varied_town(seed), busy_town(seed)), seed)
 }
 
@@ -125,7 +125,7 @@ fn lacks_equipment(plan: Plan) -> Bool {
 }
 
 test "if the rest covers the minimums, it's shared out as if there were nothing more" (seed: u32) {
-  election = any_town(seed)
+  election = town_with_reserve(seed)
   poorer = allocate(without_owning_reserve(election))
   if not lacks_equipment(poorer) {
     expect allocate(election) == Plan { ..poorer, reserve: election.reserve }
@@ -133,7 +133,7 @@ test "if the rest covers the minimums, it's shared out as if there were nothing 
 }
 
 test "a reserve never changes which minimums are met, or why one isn't" (seed: u32) {
-  election = any_town(seed)
+  election = town_with_reserve(seed)
   expect allocate(election).shortfalls
     == allocate(Election { ..election, reserve: none }).shortfalls
 }

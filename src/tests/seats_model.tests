@@ -106,7 +106,7 @@ fn reserving_town(seed: Int) -> Election {
   with_reserve(Election { ..town, desks: u32(2 * town.precincts.size) }, seed)
 }
 
-fn any_town(seed: Int) -> Election {
+fn town_with_trainees(seed: Int) -> Election {
   each(understaffed_town(seed), with_declines(busy_town(seed), seed), reserving_town(seed))
 }
 
@@ -145,7 +145,7 @@ test "the listed skills give the plan shown, which is better, and needs every on
   seed: u32,
   seats: FewSeats,
 ) {
-  election = any_town(seed)
+  election = town_with_trainees(seed)
   seating = choose_training(election, seats)
   courses = listed(seating)
   expect seating.before == allocate(election)
@@ -166,7 +166,7 @@ test "each trainee is listed once, for a new skill that they're willing to learn
   seed: u32,
   seats: FewSeats,
 ) {
-  election = any_town(seed)
+  election = town_with_trainees(seed)
   Seating { courses, after, .. } = choose_training(election, seats)
   expect courses.size <= seats
   for at, seat in courses {

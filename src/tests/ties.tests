@@ -8,7 +8,8 @@ import ../samples {
 }
 import ./model { is_possible, setup_of }
 
-fn any_town(seed: Int) -> Election {
+// Each of these has its precincts in the order of their ids, so a twin can be put in its place.
+fn town_for_ties(seed: Int) -> Election {
   each(
     random_election(seed),
     varied_town(seed),
@@ -19,7 +20,7 @@ fn any_town(seed: Int) -> Election {
 }
 
 test "the order of the input changes nothing" (seed: u32) {
-  election = any_town(seed)
+  election = town_for_ties(seed)
   expect allocate(shuffled(election, seed)) == allocate(election)
 }
 
@@ -85,7 +86,7 @@ fn with_twins(town: Election, seed: Int) -> Twins {
 }
 
 test "a town with twins gets exactly what the published rules give" (seed: u32) {
-  election = with_twins(any_town(seed), seed).election
+  election = with_twins(town_for_ties(seed), seed).election
   given = allocate(shuffled(election, seed)).assignments
   expect given.map(site => site.precinct) == election.precincts.map(site => site.id)
   expect given.map(setup_of) == model.run(election).setups
@@ -94,7 +95,7 @@ test "a town with twins gets exactly what the published rules give" (seed: u32) 
 test "twins differ only if the second couldn't have what the first has, even in exchange" (
   seed: u32,
 ) {
-  Twins { election, first, second } = with_twins(any_town(seed), seed)
+  Twins { election, first, second } = with_twins(town_for_ties(seed), seed)
   given = allocate(shuffled(election, seed)).assignments
   var setups = given.map(setup_of)
   if setups[first] == setups[second] {
@@ -106,7 +107,7 @@ test "twins differ only if the second couldn't have what the first has, even in 
 }
 
 test "the first twin is never the only one that's closed, or without an interpreter" (seed: u32) {
-  Twins { election, first, second } = with_twins(any_town(seed), seed)
+  Twins { election, first, second } = with_twins(town_for_ties(seed), seed)
   given = allocate(shuffled(election, seed)).assignments
   for line, count in stations(given[first]) {
     if count == 0 { expect stations(given[second])[line] == 0 }

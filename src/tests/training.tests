@@ -150,7 +150,8 @@ test "a more urgent minimum isn't overlooked when it takes training elsewhere" {
   follow_first_suggestion(1166342876)
 }
 
-fn any_town(seed: Int) -> Election {
+// Between them, these call for every kind of training line, with and without declines or a reserve.
+fn town_for_advice(seed: Int) -> Election {
   each(
     random_election(seed),
     varied_town(seed),
@@ -166,7 +167,7 @@ fn any_town(seed: Int) -> Election {
 }
 
 test "declining a skill that the worker has changes nothing" (seed: u32) {
-  election = any_town(seed)
+  election = town_for_advice(seed)
   var declining = copy election
   for edit person in declining.workers { person.declines += person.skills }
   expect allocate(declining) == allocate(election)
@@ -248,7 +249,7 @@ fn teachable(election: Election) -> List<Refusal> {
 test "each suggestion would have let a refused request through, for the gain that it promises" (
   seed: u32,
 ) {
-  election = any_town(seed)
+  election = town_for_advice(seed)
   plan = allocate(election)
   refusals = teachable(election)
   for training in plan.training {
@@ -264,7 +265,7 @@ test "each suggestion would have let a refused request through, for the gain tha
 test "each minimum that training could have met has one suggestion, the most urgent first" (
   seed: u32,
 ) {
-  election = any_town(seed)
+  election = town_for_advice(seed)
   expected = teachable(election).filter(refusal => refusal.stage is not :extras)
   plan = allocate(election)
   advice = plan.training
@@ -281,7 +282,7 @@ fn promised_wait(gain: Gain) -> Int? {
 }
 
 test "a promised wait is shorter than the plan's, and the largest saving comes first" (seed: u32) {
-  election = any_town(seed)
+  election = town_for_advice(seed)
   plan = allocate(election)
   savings = plan.training.filter_map(training => {
     promised = try promised_wait(training.gain)
@@ -299,7 +300,7 @@ fn courses_in(training: Training, role: Role) -> Int {
 test "a line that takes all the training of another at its precinct promises a shorter wait" (
   seed: u32,
 ) {
-  advice = allocate(any_town(seed)).training
+  advice = allocate(town_for_advice(seed)).training
   for at, training in advice {
     promised = promised_wait(training.gain) else continue
     for other_at, other in advice {
@@ -331,7 +332,7 @@ fn expect_shortest_promised(election: Election) {
 }
 
 test "the shortest wait that training could have given a precinct is promised" (seed: u32) {
-  expect_shortest_promised(any_town(seed))
+  expect_shortest_promised(town_for_advice(seed))
 }
 
 test "several languages are suggested together, though that only helps once there are booths" {
@@ -342,7 +343,7 @@ test "several languages are suggested together, though that only helps once ther
 test "if training could staff a station that cuts a worst wait, at least that much is promised" (
   seed: u32,
 ) {
-  election = any_town(seed)
+  election = town_for_advice(seed)
   plan = allocate(election)
   setups = plan.assignments.map(setup_of)
   for at, site in election.precincts {
@@ -368,7 +369,7 @@ fn has_at_least(given: Setup, wanted: Setup) -> Bool {
 
 // That needn't be the suggestion's own request, since a new plan puts the most urgent first again.
 test "following any suggestion gets the most urgent request that it makes possible" (seed: u32) {
-  election = any_town(seed)
+  election = town_for_advice(seed)
   refusals = model.run(election).refusals
   for line, training in allocate(election).training {
     trained = after(training, election)
