@@ -1,4 +1,5 @@
-import ./election { Election, Precinct, Skill, Worker }
+import json
+import ./election { Election, LanguageNeed, Precinct, Skill, Worker }
 import ./polling { allocate, choose_training }
 import ./samples {
   all_day, ann_and_bob, crew, election_of, korean, precinct, small_town, spanish, understaffed_town,
@@ -46,6 +47,27 @@ test "the wait for an interpreter is that of the language with the longest line"
   elm = precinct("Elm", 30, [korean(korean_voters), spanish(spanish_voters)])
   plan = allocate(election_of([elm], crew(1, 8, 1) + [worker("k0", [:interpreter], ["Korean"])]))
   expect wait_cells(plan.assignments[0])[2] == "5.0"
+}
+
+// Elm's Interpreter and Worst columns.
+fn last_waits(take languages: List<LanguageNeed>, spanish_interpreters: Size) -> List<Text> {
+  town = small_town([all_day("Elm", 100, languages)], crew(1, 4, spanish_interpreters))
+  given = allocate(town).assignments[0]
+  expect given.desks == 2 and given.booths == 21
+  copy wait_cells(given)[2..]
+}
+
+test "a missing interpreter adds nothing to the worst wait, and hides another language's line" {
+  expect last_waits([spanish(300)], 0) == ["missing", "2.6"]
+  expect last_waits([spanish(300)], 1) == ["912.6", "915.1"]
+  expect last_waits([spanish(300), korean(0)], 1) == ["missing", "915.1"]
+}
+
+test "ids with commas run together in the report, but not in the JSON" {
+  clerks = ["Kim, Bo", "Ng, Cy", "Ann", "Bo"].map(id => worker(id, [:clerk]))
+  plan = allocate(small_town([all_day("Elm", 100)], crew(1, 0) + clerks))
+  expect text(plan).contains("\n  Elm clerks: Ann, Bo, Kim, Bo, Ng, Cy\n")
+  expect json.encode(plan).contains(`"clerks":["Ann","Bo","Kim, Bo","Ng, Cy"]`)
 }
 
 test "there's no worst wait until a precinct opens, and a trainee's id can't add a line" {

@@ -29,6 +29,12 @@ test "a costly desk isn't left spare once a booth has been refused" {
   expect equipment(allocate(town(elm(), booths: 10))) == [(3, 10)]
 }
 
+test "a booth that's refused together with another station doesn't end a costly desk's wait" {
+  election = town(Precinct { ..elm(), arrivals: List.filled(10, 130) })
+  expect equipment(allocate(election)) == [(2, 12)]
+  expect first_waits(election).map(minutes) == ["432.9", "83.8"]
+}
+
 test "a costly desk that's a minimum is still given" {
   expect equipment(allocate(town(Precinct { ..elm(), min_desks: 3 }))) == [(3, 10)]
 }

@@ -32,6 +32,15 @@ test "a language that's given twice or isn't listed is refused by name" {
   expect "{BadLanguage.given_twice("Korean")}" == "the interpreters for Korean are given twice"
 }
 
+test "with no interpreters named, nobody waits for one" {
+  found = downtown_with([])
+  expect found.worst == 1466 and found.interpreters == [0, 0]
+}
+
+test "a language that's given twice is named, even after one that isn't listed" {
+  expect downtown_with([("Urdu", 1), ("Korean", 1), ("KOREAN", 1)]) fails :given_twice("KOREAN")
+}
+
 test "any open precinct's own stations give its waits in the plan, whatever the order" (seed: u32) {
   election = shuffled(each(varied_town(seed), multilingual_town(seed)), seed)
   var rng = random.new(seed)

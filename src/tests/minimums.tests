@@ -3,10 +3,11 @@ import ../plan { Obstacle, Plan, Shortfall }
 import ../polling { allocate }
 import ../roster { Job }
 import ../samples {
-  blanket_town, crew, election_of, precinct, random_election, spanish, unfilled, varied_town,
-  with_reserve, worker,
+  all_day, blanket_town, crew, election_of, precinct, random_election, small_town, spanish,
+  unfilled, varied_town, with_reserve, worker,
 }
 import ../setup { Line, Setup }
+import ./figures { equipment, worst_minutes }
 import ./model { Refusal, is_for_nobody, is_possible, setup_of }
 
 test "an election with no precincts leaves everything spare" {
@@ -67,6 +68,47 @@ test "a supervisor who could go anywhere is kept for the remote precinct" {
   local = Worker { ..worker("zed", [:supervisor]), max_travel_m: 1000 }
   plan = allocate(election_of([precinct("Elm", 100), remote], crew(1, 4) + [local]))
   expect plan.assignments.map(given => given.supervisors) == [["zed"], ["s0"]]
+}
+
+// Why Elm stays closed, when it has two clerks and no supervisor.
+fn reasons_for_closing(room_m2: u16, desks: u32, booths: u32) -> List<Obstacle> {
+  elm = Precinct { ..all_day("Elm", 100), room_m2 }
+  plan = allocate(election_of([elm], crew(0, 2), desks, booths))
+  expect equipment(plan) == [(0, 0)]
+  plan.shortfalls.map(short => short.obstacle)
+}
+
+test "the reason that's given is floor space, then desks, then booths, and then staff" {
+  expect reasons_for_closing(8, 0, 0) == [:room, :room]
+  expect reasons_for_closing(9, 0, 0) == [:desks, :desks]
+  expect reasons_for_closing(9, 1, 0) == [:booths, :booths]
+  expect reasons_for_closing(9, 1, 1) == [:staff(:supervisor), :staff(:supervisor)]
+}
+
+test "the busiest precinct opens, though its clerks could have opened two others" {
+  precincts = [
+    all_day("A", 100),
+    Precinct { ..all_day("B", 99), place: Place { x: 1000, y: 0 } },
+    Precinct { ..all_day("C", 99), place: Place { x: -1000, y: 0 } },
+  ]
+  clerks = [500, 1200, -500, -1200].map(x => Worker {
+    ..worker("c{x}", [:clerk]),
+    home: Place { x, y: 0 },
+    max_travel_m: 600,
+  })
+
+  plan = allocate(small_town(precincts, crew(3, 0) + clerks))
+  expect equipment(plan) == [(1, 17), (0, 0), (0, 0)]
+  expect plan.shortfalls.map(short => short.precinct) == ["B", "B", "C", "C"]
+  expect plan.shortfalls.all(short => short.obstacle == :staff(:clerk))
+}
+
+test "a precinct that expects no voters opens with the clerks of another's required desk" {
+  elm = Precinct { ..all_day("Elm", 100), min_desks: 2 }
+  plan = allocate(small_town([elm, all_day("Ash", 0)], crew(2, 4)))
+  expect equipment(plan) == [(1, 1), (1, 17)] and worst_minutes(plan.assignments[1]) == "406.8"
+  expect plan.shortfalls
+    == [Shortfall { precinct: "Elm", need: :desks, missing: 1, obstacle: :staff(:clerk) }]
 }
 
 // The setup that has just the precinct's minimums.

@@ -1,6 +1,6 @@
 // Equipment is held back for breakdowns, ahead of any extra but never at the cost of a minimum.
 import ../election { Election, Precinct, Reserve }
-import ../plan { Plan, Seat, Shortfall }
+import ../plan { Plan, Seat, Seating, Shortfall }
 import ../polling { allocate, choose_training }
 import ../samples {
   all_day, ann_and_bob, busy_town, crew, random_election, riverton, small_town, varied_town,
@@ -103,6 +103,24 @@ test "training may count on the reserve to open a precinct" {
   expect seating.before.training.map(line => line.gain) == [:opens]
   expect seating.before.reserve == Reserve { desks: 5 }
   expect seating.after.shortfalls.is_empty() and seating.after.reserve == Reserve { desks: 4 }
+}
+
+test "seats may spend the reserve on one minimum, though that costs another" {
+  site = Precinct { ..all_day("Elm", 100), contests: 0, room_m2: 15, min_desks: 2, min_booths: 2 }
+  var election = small_town([site], crew(1, 2) + ann_and_bob(), Reserve { desks: 1 })
+  election.desks = 2
+  election.rules.booth_seconds = 30
+  Seating { courses, before, after } = choose_training(election, 2)
+  expect courses == ["ann", "bob"].map(id => Seat { worker: id, role: :clerk, precinct: "Elm" })
+
+  expect equipment(before) == [(1, 3)] and worst_minutes(before.assignments[0]) == "406.8"
+  expect before.shortfalls.map(short => (short.need, short.missing)) == [(:desks, 1)]
+  expect before.reserve == Reserve { desks: 1 }
+
+  expect equipment(after) == [(2, 1)] and worst_minutes(after.assignments[0]) == "5.0"
+  expect after.shortfalls
+    == [Shortfall { precinct: "Elm", need: :booths, missing: 1, obstacle: :room }]
+  expect after.reserve == Reserve {}
 }
 
 fn town_with_reserve(seed: Int) -> Election {
