@@ -51,6 +51,9 @@ pub data Worker is Json {
   declines: List<Skill> = [],  // The skills that they won't be trained in.
 }
 
+// What a course adds to an election. Which job the worker then gets, and where, is up to the plan.
+pub data NewSkill { worker: Name, skill: Skill }
+
 // Equipment that's kept at the warehouse, to replace what breaks.
 pub data Reserve is Json { desks: u32 = 0, booths: u32 = 0 }
 
@@ -132,6 +135,18 @@ pub fn Election.sorted(self) -> Election {
   for edit precinct in sorted.precincts { precinct.sort_languages() }
   sorted.workers.sort_by(worker => worker.id[..])
   sorted
+}
+
+// Returns the same election once these skills have been taught.
+pub fn Election.with_new_skills(self, new_skills: [NewSkill]) -> Election {
+  var trained = copy self
+  for NewSkill { worker: id, skill } in new_skills {
+    edit student = trained.workers.first_where(worker => worker.id == id)
+      else panic("a new skill is for one of the workers")
+    student.skills.push(skill)
+  }
+
+  trained
 }
 
 // Returns the first name that's the same as an earlier one, apart from case and surrounding space.

@@ -1,9 +1,8 @@
-// Scores one election's plans for many sets of courses, without repeating what they have in common.
+// Scores one election's plans for many sets of new skills, without repeating the work they share.
 import parallel
-import ./election { Election, Skill }
+import ./election { Election, NewSkill, Skill }
 import ./planner { Memory }
 import ./score { Score }
-import ./seats { Enrollment, with_courses }
 import ./setup { Setup }
 
 pub type Judge {
@@ -19,8 +18,8 @@ pub fn Judge.new(take election: Election) -> Judge {
   Judge { election }
 }
 
-pub fn Judge.score(edit self, courses: [Enrollment]) -> Score {
-  setups = planner.setups(with_courses(@election, courses), edit @memory)
+pub fn Judge.score(edit self, new_skills: [NewSkill]) -> Score {
+  setups = planner.setups(@election.with_new_skills(new_skills), edit @memory)
   score.total(List.filled_by(setups.size, precinct => {
     @parts.get_or_insert_by((precinct, setups[precinct]), () => {
       score.at(@election.precincts[precinct], setups[precinct], @election.rules)

@@ -10,11 +10,13 @@ import ./report
 // Shares poll workers, check-in desks and voting booths among precincts.
 data Options {
   file: cli.FileOrDash?,  // the election, as JSON (default: standard input)
-  seats: u16?,            // choose whom to train, for at most N training seats
+  seat_count: u16?,       // choose whom to train, for at most N training seats
   as_json: Bool,          // print the plan as JSON
 }
 
-Options is cli.Cli { file as "FILE", seats as "--seats N", as_json as "--json" }
+Options is cli.Cli {
+  file as "FILE", seat_count as "--seats N", as_json as "--json"
+}
 
 const bad_input = 2
 const lost_output = 3
@@ -24,12 +26,12 @@ fn read_election(file: cli.FileOrDash?) -> Election {
 }
 
 fn answer(election: Election, options: Options) -> Text {
-  if options.seats is some(seats) {
-    seating = polling.choose_training(election, seats)
+  if options.seat_count is some(seat_count) {
+    seating = polling.choose_training(election, seat_count)
     return if options.as_json {
       "{json.encode(seating)}\n"
     } else {
-      report.with_seats(seating, seats)
+      report.with_seats(seating, seat_count)
     }
   }
 

@@ -1,6 +1,6 @@
 // What the library reports.
 import json { Json }
-import ./election { Name, Reserve }
+import ./election { Name, NewSkill, Reserve }
 import ./roles { Role }
 import ./waits { Seconds, Waits }
 
@@ -33,7 +33,17 @@ pub type Need = desks | booths | interpreter(Name)
 // A minimum that can't be met.
 pub data Shortfall is Json { precinct: Name, need: Need, missing: Size, obstacle: Obstacle }
 
+// Training comes in three shapes, and each says more than the one before it.
+// - A NewSkill is only what's taught, such as interpreting. That's all that a new plan needs.
+// - A Course, in a training line, names the role that it's for, such as Korean interpreter.
+// - A Seat, in a Seating, also names the precinct where the new plan gives the worker that role.
 pub data Course is Json { worker: Name, role: Role }
+
+pub data Seat is Json { worker: Name, role: Role, precinct: Name }
+
+pub fn Course.new_skill(self) -> NewSkill { NewSkill { worker: @worker, skill: @role.skill() } }
+
+pub fn Seat.new_skill(self) -> NewSkill { NewSkill { worker: @worker, skill: @role.skill() } }
 
 pub type Gain = opens | meets_minimum | cuts_wait_to(Seconds)
 
@@ -54,9 +64,6 @@ pub data Plan is Json {
   // some.
   reserve: Reserve?,
 }
-
-// Someone to train, and the job that they then have.
-pub data Seat is Json { worker: Name, role: Role, precinct: Name }
 
 // Whom to train, in the order of their ids, and the plans without and with that training.
 pub data Seating is Json { courses: List<Seat>, before: Plan, after: Plan }

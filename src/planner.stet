@@ -4,7 +4,7 @@ import ./ledger { Ledger }
 import ./plan { Assignment, Course, Interpreters, Need, Obstacle, Plan, Shortfall }
 import ./requests { Request, Stage, Turn, goes_before, lines_of }
 import ./roles { Role }
-import ./roster { Job, Roster, Trainee }
+import ./roster { Job, Roster }
 import ./setup { Line, Setup }
 import ./training { Suggestion }
 import ./waits { Waits }
@@ -34,8 +34,8 @@ data Situation { stage: Stage, precinct: Size, setup: Setup, askable: List<Line>
 
 pub fn Memory.new() -> Memory { Memory {} }
 
-// If there are trainees, training them would remove the obstacle.
-data Refusal { obstacle: Obstacle, trainees: List<Trainee> = [] }
+// If there are courses, they would remove the obstacle.
+data Refusal { obstacle: Obstacle, courses: List<Course> = [] }
 
 // The election has to be valid and sorted.
 pub fn run(election: Election) -> Plan {
@@ -104,8 +104,8 @@ fn Planner.serve(edit self, stage: Stage) {
   while turns.pop(goes_before) is some(Turn { precinct, .. }) {
     request = pending[precinct].remove(0)
     if @try_to_grant(precinct, request.lines) is some(refusal) {
-      @suggest_training(stage, precinct, request.lines, refusal.trainees)
-      if stage is :extras and not refusal.trainees.is_empty() {
+      @suggest_training(stage, precinct, request.lines, refusal.courses)
+      if stage is :extras and not refusal.courses.is_empty() {
         @suggest_joint_training(precinct, request.lines)
       }
 
@@ -158,7 +158,7 @@ fn Planner.try_to_grant(edit self, precinct: Size, lines: [Line]) -> Refusal? {
   setup = @ledger.setups[precinct]
   crew = lines.flat_map(line => roles.roles_to_add(site, setup, line, @election.rules))
   if @roster.hire(precinct, crew) is some(refused) {
-    return Refusal { obstacle: :staff(refused.role), trainees: refused.trainees }
+    return Refusal { obstacle: :staff(refused.role), courses: refused.courses }
   }
 
   @ledger.grant(precinct, lines)
@@ -172,7 +172,7 @@ fn Planner.note_refusal(edit self, stage: Stage, precinct: Size, lines: [Line], 
   if stage is :opening {
     for line in lines_of(@election.precincts[precinct]) { @blocked[precinct][line] = obstacle }
   } else if lines is [line] {
-    if stage is :extras and not refusal.trainees.is_empty() {
+    if stage is :extras and not refusal.courses.is_empty() {
       @set_aside[precinct].push(line)
     } else {
       @blocked[precinct][line] = obstacle
@@ -185,13 +185,9 @@ fn Planner.suggest_training(
   stage: Stage,
   precinct: Size,
   lines: [Line],
-  trainees: [Trainee],
+  take courses: List<Course>,
 ) {
-  if trainees.is_empty() { return }
-  courses = trainees.map(trainee => {
-    Course { worker: @election.workers[trainee.worker].id, role: trainee.role }
-  })
-
+  if courses.is_empty() { return }
   setup = @ledger.setups[precinct].extended(lines)
   @suggestions.push(Suggestion { stage, precinct, setup, courses })
 }
@@ -204,8 +200,8 @@ fn Planner.suggest_joint_training(edit self, precinct: Size, refused: [Line]) {
   sets = requests.with_other_languages(site, setup, @election.rules, refused, @askable(precinct))
   for lines in sets {
     refusal = @try_to_grant(precinct, lines) else panic("a part of this has just been refused")
-    if refusal.trainees.is_empty() { return }  // Each set includes the one before it.
-    @suggest_training(:extras, precinct, lines, refusal.trainees)
+    if refusal.courses.is_empty() { return }  // Each set includes the one before it.
+    @suggest_training(:extras, precinct, lines, refusal.courses)
   }
 }
 

@@ -5,7 +5,7 @@ import ./plan { Plan, Seating }
 import ./planner
 import ./promises
 import ./seat_audit
-import ./seats { Enrollment }
+import ./seat_search
 
 pub fn allocate(election: Election) -> Plan fails Problem uses nothing {
   claim succeeds == promises.is_consistent(election)
@@ -29,17 +29,19 @@ pub fn choose_training(election: Election, seat_count: u16) -> Seating fails Pro
   // The plans that are shown are those without and with exactly the listed skills.
   claim if succeeds { result.before == allocate(election) }
   claim if succeeds {
-    result.after == allocate(seats.with_courses(election, result.courses.map(seat => Enrollment {
-      worker: seat.worker,
-      skill: seat.role.skill(),
-    })))
+    result.after == allocate(election.with_new_skills(result.courses.map(seat => seat.new_skill())))
   }
 
   before = allocate(election)
   sorted = election.sorted()
-  chosen = seats.choose(sorted, seat_count)
-  after = allocate(seats.with_courses(election, chosen))
-  seating = Seating { courses: chosen.map(course => course.seat_in(after)), before, after }
+  chosen = seat_search.choose(sorted, seat_count)
+  after = allocate(election.with_new_skills(chosen))
+  seating = Seating {
+    courses: chosen.map(taught => seat_search.seat_for(taught, after)),
+    before,
+    after,
+  }
+
   if seat_audit.fault(sorted, seating) is some(fault) {
     panic("the seats failed their audit: {fault.name}")
   }

@@ -169,8 +169,8 @@ pub spec fn may_train_as(worker: Worker, role: Role) -> Bool {
 }
 
 // Nobody has two seats, or one for a course that they don't need or want.
-pub spec fn are_allowed(election: Election, courses: [Seat]) -> Bool {
-  courses.all_distinct(seat => seat.worker) and every seat in courses {
+pub spec fn are_allowed(election: Election, seats: [Seat]) -> Bool {
+  seats.all_distinct(seat => seat.worker) and every seat in seats {
     any worker in election.workers { worker.id == seat.worker and may_train_as(worker, seat.role) }
   }
 }

@@ -22,13 +22,13 @@ pub fn text(plan: Plan) -> Text {
 }
 
 // Lists whom to train and what that changes, and then the plan once they're trained.
-pub fn with_seats(seating: Seating, seats: u16) -> Text {
+pub fn with_seats(seating: Seating, seat_count: u16) -> Text {
   var lines =
     seating.courses.map(seat => "{seat.worker} as {role_name(seat.role)}, at {seat.precinct}")
   lines.push(change("Closed precincts", seating, plan => "{closed_precincts(plan)}"))
   lines.push(change("Unmet minimums", seating, plan => "{plan.shortfalls.size}"))
   lines.push(change("Worst wait in minutes", seating, worst_wait))
-  title = "Training seats: {seating.courses.size} of {seats} used"
+  title = "Training seats: {seating.courses.size} of {seat_count} used"
   "{section(title, lines)}\n{text(seating.after)}"
 }
 

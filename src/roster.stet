@@ -5,16 +5,15 @@
 // if no arrangement at all could fill it together with the earlier ones.
 import bitset { BitSet }
 import ./election { Election, Place }
+import ./plan { Course }
 import ./roles { Role, can_reach, could_learn, is_qualified, squared_distance }
 
 // Precincts and workers are named by their positions in the election's lists.
 pub data Job { precinct: Size, role: Role }
 
-pub data Trainee { worker: Size, role: Role }
-
-// `role` is one that couldn't be filled. If the trainees learned their roles, the whole crew
-// could be. There are none if no training would be enough.
-pub data Refusal { role: Role, trainees: List<Trainee> }
+// `role` is one that couldn't be filled. After these courses, the whole crew could be. There are
+// none if no training would be enough.
+pub data Refusal { role: Role, courses: List<Course> }
 
 // Whom a search may use. Those who aren't trained are only used for a moment, to ask "what if?".
 type Pool = trained | trainable
@@ -133,9 +132,9 @@ pub fn Roster.hire(edit self, precinct: Size, roles: [Role]) -> Refusal? {
     }
   }
 
-  trainees = @find_trainees(crew, edit attempt)
+  courses = @find_trainees(crew, edit attempt)
   @undo(attempt.moves)
-  Refusal { role: @posts[short].job.role, trainees }
+  Refusal { role: @posts[short].job.role, courses }
 }
 
 // Fills as much of the rest of a crew as it can, and returns the first post that it couldn't fill.
@@ -196,18 +195,18 @@ fn Roster.note_dead_end(edit self, pool: Pool, take workers: BitSet, attempt: At
 
 // Fills the rest of a crew as if everyone were trained, and returns those who would have to be.
 // They may be anywhere along a chain, as when a new clerk releases an interpreter from a desk.
-fn Roster.find_trainees(edit self, crew: [Size], edit attempt: Attempt) -> List<Trainee> {
+fn Roster.find_trainees(edit self, crew: [Size], edit attempt: Attempt) -> List<Course> {
   if @known_shortage(crew, :trainable) is not none { return [] }
   if @fill_all(crew, :trainable, edit attempt) is not none { return [] }
-  var trainees = List<Trainee>()
+  var courses = List<Course>()
   for Move { worker, .. } in attempt.moves {
     post = @posts[@post_of[worker] else panic("a worker who was moved has a post")]
     if not post.candidates.trained.has(worker) {
-      trainees.push_unique(Trainee { worker, role: post.job.role })
+      courses.push_unique(Course { worker: @election.workers[worker].id, role: post.job.role })
     }
   }
 
-  trainees
+  courses
 }
 
 fn Roster.post_for(edit self, job: Job) -> Size {

@@ -37,7 +37,7 @@ test "a worker is moved to the precinct that nobody else can reach" {
 test "a crew that can't be completed leaves its workers free" {
   election = election_of([precinct("Elm", 10)], [worker("ann", [:clerk])])
   var roster = Roster(election)
-  expect roster.hire(0, [:clerk, :clerk]) == Refusal { role: :clerk, trainees: [] }
+  expect roster.hire(0, [:clerk, :clerk]) == Refusal { role: :clerk, courses: [] }
   expect roster.jobs() == [none]
   expect roster.hire(0, [:clerk]) is none
 }
@@ -48,9 +48,9 @@ test "a clerk is a trainee for supervisor only if someone can take their desk" {
   election = election_of([precinct("Elm", 10), remote], workers)
   var roster = Roster(election)
   expect roster.hire(0, [:clerk]) is none
-  expect roster.hire(1, [:supervisor])?.trainees == [Trainee { worker: 0, role: :supervisor }]
+  expect roster.hire(1, [:supervisor])?.courses == [Course { worker: "ann", role: :supervisor }]
   expect roster.hire(0, [:clerk]) is none
-  expect roster.hire(1, [:supervisor]) == Refusal { role: :supervisor, trainees: [] }
+  expect roster.hire(1, [:supervisor]) == Refusal { role: :supervisor, courses: [] }
 }
 
 test "training a clerk would release the only interpreter from a desk" {
@@ -58,8 +58,8 @@ test "training a clerk would release the only interpreter from a desk" {
   election = election_of([precinct("Elm", 10)], workers)
   var roster = Roster(election)
   expect roster.hire(0, [:clerk]) is none
-  expect roster.hire(0, [:interpreter("Spanish")])?.trainees
-    == [Trainee { worker: 1, role: :clerk }]
+  expect roster.hire(0, [:interpreter("Spanish")])?.courses
+    == [Course { worker: "bo", role: :clerk }]
 }
 
 fn along_the_road(km: Int) -> Place { Place { x: 1000 * km, y: 0 } }
@@ -77,7 +77,7 @@ test "a trainee at the far end of a long chain is found, though a nearer one is 
   election = election_of(precincts, [walker("ann", [], -5), walker("bo", [], 9)] + clerks)
   var roster = Roster(election)
   for at in 1..precincts.size { expect roster.hire(at, [:clerk]) is none }
-  expect roster.hire(0, [:clerk])?.trainees == [Trainee { worker: 1, role: :clerk }]
+  expect roster.hire(0, [:clerk])?.courses == [Course { worker: "bo", role: :clerk }]
 }
 
 fn one_supervisor() -> Election {
@@ -115,16 +115,12 @@ fn expect_exact_answers(edit roster: Roster, crews: Size, seed: Int) {
     wanted = filled + crew.map(role => Job { precinct, role })
     before = roster.jobs()
     refusal = roster.hire(precinct, crew)
-    if refusal is some(Refusal { trainees, .. }) and not trainees.is_empty() {
-      var trained = copy election
-      for trainee in trainees {
-        trained.workers[trainee.worker].skills.push(trainee.role.skill())
-      }
-
+    if refusal is some(Refusal { courses, .. }) and not courses.is_empty() {
+      trained = election.with_new_skills(courses.map(course => course.new_skill()))
       expect can_all_be_filled(trained, wanted)
     }
 
-    if refusal is some(Refusal { trainees: [], .. }) {
+    if refusal is some(Refusal { courses: [], .. }) {
       expect not can_all_be_filled(all_trained(election), wanted)
     }
 

@@ -5,7 +5,6 @@ import ./plan { Seat, Seating }
 import ./planner
 import ./promises
 import ./score { Score }
-import ./seats { Enrollment, with_courses }
 
 pub type Fault = listed_twice | course_not_allowed | no_better | seat_wasted
 
@@ -13,14 +12,14 @@ pub type Fault = listed_twice | course_not_allowed | no_better | seat_wasted
 pub fn fault(election: Election, seating: Seating) -> Fault? {
   claim if result is none { promises.are_allowed(election, seating.courses) }
 
-  courses = seating.courses
-  if Set.of(courses.map(seat => seat.worker)).size != courses.size { return :listed_twice }
-  if not courses.all(seat => is_allowed(election, seat)) { return :course_not_allowed }
-  if courses.is_empty() { return none }
+  seats = seating.courses
+  if Set.of(seats.map(seat => seat.worker)).size != seats.size { return :listed_twice }
+  if not seats.all(seat => is_allowed(election, seat)) { return :course_not_allowed }
+  if seats.is_empty() { return none }
   with_all = score.of(election, seating.after)
   if score.of(election, seating.before) <= with_all { return :no_better }
-  for left_out in courses {
-    if score_with(election, courses.filter(seat => seat != left_out)) <= with_all {
+  for left_out in seats {
+    if score_with(election, seats.filter(seat => seat != left_out)) <= with_all {
       return :seat_wasted
     }
   }
@@ -35,7 +34,7 @@ fn is_allowed(election: Election, seat: Seat) -> Bool {
   })
 }
 
-fn score_with(election: Election, courses: [Seat]) -> Score {
-  added = courses.map(seat => Enrollment { worker: seat.worker, skill: seat.role.skill() })
-  score.of(election, planner.run(with_courses(election, added)))
+fn score_with(election: Election, seats: [Seat]) -> Score {
+  trained = election.with_new_skills(seats.map(seat => seat.new_skill()))
+  score.of(election, planner.run(trained))
 }

@@ -4,15 +4,15 @@ import ./roles { Role }
 import ./samples { crew, election_of, precinct, worker }
 
 // Elm needs only a supervisor to open, and there's no second desk.
-fn fault_in(courses: [(Str, Role)]) -> Fault? {
+fn fault_in(listed: [(Str, Role)]) -> Fault? {
   cy = Worker { ..worker("cy", []), declines: [:supervisor] }
   workers = crew(0, 2) + [worker("ann", []), worker("bo", []), cy]
   election = election_of([precinct("Elm", 10)], workers, desks: 1).sorted()
-  added = courses.map(((id, role)) => Enrollment { worker: id, skill: role.skill() })
+  seats = listed.map(((id, role)) => Seat { worker: id, role, precinct: "Elm" })
   fault(election, Seating {
-    courses: courses.map(((id, role)) => Seat { worker: id, role, precinct: "Elm" }),
+    courses: seats,
     before: allocate(election),
-    after: allocate(with_courses(election, added)),
+    after: allocate(election.with_new_skills(seats.map(seat => seat.new_skill()))),
   })
 }
 

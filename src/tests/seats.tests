@@ -114,10 +114,10 @@ test "seconds lost at one precinct don't outweigh hours saved at another" {
   election = election_of(precincts, crew(2, 4) + untrained, desks: 5, booths: 24)
   ten = choose_training(election, 10)
   expect outcomes(ten.before) == ["Ash 1 12 406.9", "Elm 1 12 406.9"]
-  expect ten.courses.map(course => course.role) == [:clerk, :clerk, :clerk, :clerk]
+  expect ten.courses.map(listed => listed.role) == [:clerk, :clerk, :clerk, :clerk]
   expect outcomes(ten.after) == ["Ash 2 12 2.9", "Elm 2 12 2.9"]
   two = choose_training(election, 2)
-  expect two.courses.map(course => course.worker) == ["ann", "bob"]
+  expect two.courses.map(listed => listed.worker) == ["ann", "bob"]
   expect outcomes(two.after) == ["Ash 2 14 2.8", "Elm 1 10 407.0"]
   expect choose_training(election, 1).courses.is_empty()
 }

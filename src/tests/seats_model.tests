@@ -75,7 +75,7 @@ fn steps_from(election: Election, chosen: [Pair]) -> List<List<Pair>> {
 }
 
 // The courses that are chosen after each step, beginning with none.
-fn history(election: Election, seats: u16) -> List<List<Pair>> {
+fn history(election: Election, seat_count: u16) -> List<List<Pair>> {
   var lists: List<List<Pair>> = [[]]
   loop {
     chosen = lists[lists.size - 1]
@@ -85,7 +85,7 @@ fn history(election: Election, seats: u16) -> List<List<Pair>> {
       left_wrong = faults(election, courses)
       if left_wrong >= so_far { return none }
       kept = after_withdrawals(election, courses)
-      if kept.size > seats { return none }
+      if kept.size > seat_count { return none }
       (left_wrong, step.size, step, kept)
     })
 
@@ -110,21 +110,21 @@ fn town_with_trainees(seed: Int) -> Election {
   each(understaffed_town(seed), with_declines(busy_town(seed), seed), reserving_town(seed))
 }
 
-fn expect_published_steps(seed: Int, seats: u16) {
+fn expect_published_steps(seed: Int, seat_count: u16) {
   election = understaffed_town(seed)
-  expect listed(choose_training(election, seats)) == history(election, seats).last()
+  expect listed(choose_training(election, seat_count)) == history(election, seat_count).last()
 }
 
 test "the seats go to exactly the courses that the published steps give" (
   seed: u32,
-  seats: FewSeats,
+  seat_count: FewSeats,
 ) {
-  expect_published_steps(seed, seats)
+  expect_published_steps(seed, seat_count)
 }
 
-test "with a reserve, the seats still go by the published steps" (seed: u32, seats: FewSeats) {
+test "with a reserve, the seats still go by the published steps" (seed: u32, seat_count: FewSeats) {
   election = reserving_town(seed)
-  expect listed(choose_training(election, seats)) == history(election, seats).last()
+  expect listed(choose_training(election, seat_count)) == history(election, seat_count).last()
 }
 
 test "where a desk draws booths from other precincts, the seats still go by the published steps" (
@@ -143,10 +143,10 @@ test "the best step is passed over if it leaves too many courses" { expect_publi
 // These look only at the answer, and not at how it was found.
 test "the listed skills give the plan shown, which is better, and needs every one" (
   seed: u32,
-  seats: FewSeats,
+  seat_count: FewSeats,
 ) {
   election = town_with_trainees(seed)
-  seating = choose_training(election, seats)
+  seating = choose_training(election, seat_count)
   courses = listed(seating)
   expect seating.before == allocate(election)
   expect seating.after == allocate(trained_in(election, courses))
@@ -164,11 +164,11 @@ test "with seats for all, equal precincts don't wait an hour longer than they ha
 
 test "each trainee is listed once, for a new skill that they're willing to learn and will use" (
   seed: u32,
-  seats: FewSeats,
+  seat_count: FewSeats,
 ) {
   election = town_with_trainees(seed)
-  Seating { courses, after, .. } = choose_training(election, seats)
-  expect courses.size <= seats
+  Seating { courses, after, .. } = choose_training(election, seat_count)
+  expect courses.size <= seat_count
   for at, seat in courses {
     if at > 0 { expect courses[at - 1].worker < seat.worker }
     person = election.workers.first_where(person => person.id == seat.worker)
@@ -185,9 +185,10 @@ test "each trainee is listed once, for a new skill that they're willing to learn
   }
 }
 
-test "the order of the input never changes who is trained" (seed: u32, seats: FewSeats) {
+test "the order of the input never changes who is trained" (seed: u32, seat_count: FewSeats) {
   election = understaffed_town(seed)
-  expect choose_training(shuffled(election, seed), seats) == choose_training(election, seats)
+  expect choose_training(shuffled(election, seed), seat_count)
+    == choose_training(election, seat_count)
 }
 
 test "the random towns call for whole training lines, and for withdrawals when the seats are full" {

@@ -5,12 +5,12 @@ table minutes_with(trainees: Str) -> Int {
   else               => 6
 }
 
-fn made_up_score(courses: [Enrollment]) -> Score {
-  Score { squared_waits: minutes_with(courses.map(course => "{course.worker}").join("")).pow(2) }
+fn made_up_score(new_skills: [NewSkill]) -> Score {
+  Score { squared_waits: minutes_with(new_skills.map(added => "{added.worker}").join("")).pow(2) }
 }
 
 // At first c is needed. Without b the plan is better, and then either a or c would keep it so.
 test "withdrawals start over from the last course, against the plan as it then is" {
-  courses = ["a", "b", "c"].map(id => Enrollment { worker: id, skill: :clerk })
-  expect after_withdrawals(courses, made_up_score(courses), made_up_score) == courses[..1]
+  new_skills = ["a", "b", "c"].map(id => NewSkill { worker: id, skill: :clerk })
+  expect after_withdrawals(new_skills, made_up_score(new_skills), made_up_score) == new_skills[..1]
 }
