@@ -1,8 +1,7 @@
 // Keeps track of what each precinct has been given, and of the equipment that's left.
 import ./election { Election, Reserve, Rules }
+import ./plan { Obstacle }
 import ./setup { Line, Setup }
-
-pub type Shortage = room | desks | booths
 
 // Precincts are named by their position in the election's list.
 pub type Ledger {
@@ -43,9 +42,9 @@ pub fn Ledger.new(election: Election) -> Ledger {
   }
 }
 
-// Returns what keeps the precinct from having one more station for each of these lines, if
-// anything.
-pub fn Ledger.shortage(self, precinct: Size, lines: [Line]) -> Shortage? {
+// Returns the space or the equipment that the precinct lacks for one more station for each of these
+// lines, if any. Staff are up to the roster.
+pub fn Ledger.shortage(self, precinct: Size, lines: [Line]) -> Obstacle? {
   // Nothing is refused that's spare and would fit, and the reason that's given is true.
   spec added_m2 =
     lines.count_of(:check_in) * @rules.desk_m2 + lines.count_of(:voting) * @rules.booth_m2
@@ -57,6 +56,7 @@ pub fn Ledger.shortage(self, precinct: Size, lines: [Line]) -> Shortage? {
     some(:room) => not fits
     some(:desks) => taken_desks + lines.count_of(:check_in) > @owned_desks
     some(:booths) => taken_booths + lines.count_of(:voting) > @owned_booths
+    some(:staff(_)) => false
     none => fits
   }
 

@@ -1,28 +1,24 @@
 // Hands out stations one request at a time, the most urgent first.
 import ./election { Election, Name, Reserve }
 import ./ledger { Ledger }
-import ./plan { Assignment, Course, Interpreters, Need, Obstacle, Plan, Shortfall }
-import ./requests { Request, Stage, Turn, goes_before, lines_of }
+import ./plan { Assignment, Interpreters, Need, Obstacle, Plan, Shortfall }
+import ./requests { Request, Situation, Stage, Turn, goes_before, lines_of }
 import ./roles { Role }
-import ./roster { Job, Roster }
+import ./roster { Job, Refusal, Roster }
 import ./setup { Line, Setup }
-import ./training { Suggestion }
+import ./training { Adviser }
 import ./waits { Waits }
 
 type Planner {
   election: read Election,
   ledger: Ledger,
   roster: Roster,
+  adviser: Adviser,
 
-  // For each precinct, the lines that can't grow. Nothing that's granted is ever taken back, so a
-  // line that's blocked stays blocked.
+  // For each precinct, the lines that can't grow, and why. Nothing that's granted is ever taken
+  // back, so it would be refused them again.
   blocked: List<Map<Line, Obstacle>>,
-
-  // For each precinct, the lines that could have an extra station only with training. They're asked
-  // for again whenever it gets more staff, since the training may then be worth more.
-  set_aside: List<List<Line>>,
   obstacles: List<List<Obstacle>>,
-  suggestions: List<Suggestion> = [],
   memory: Memory? = none,
 }
 
@@ -30,12 +26,7 @@ type Planner {
 // doesn't depend on the workers. A Memory is only good for one set of precincts and rules.
 pub type Memory { requests: Map<Situation, List<Request>> = Map() }
 
-data Situation { stage: Stage, precinct: Size, setup: Setup, askable: List<Line> }
-
 pub fn Memory.new() -> Memory { Memory {} }
-
-// If there are courses, they would remove the obstacle.
-data Refusal { obstacle: Obstacle, courses: List<Course> = [] }
 
 // The election has to be valid and sorted.
 pub fn run(election: Election) -> Plan {
@@ -77,8 +68,8 @@ fn Planner.new(election: Election) -> Planner {
     election,
     ledger: Ledger(election),
     roster: Roster(election),
+    adviser: Adviser(election),
     blocked: List.filled(election.precincts.size, Map()),
-    set_aside: List.filled(election.precincts.size, []),
     obstacles: List.filled(election.precincts.size, []),
   }
 }
@@ -103,13 +94,8 @@ fn Planner.serve(edit self, stage: Stage) {
   for precinct, wanted in pending { queue_up(edit turns, precinct, wanted) }
   while turns.pop(goes_before) is some(Turn { precinct, .. }) {
     request = pending[precinct].remove(0)
-    if @try_to_grant(precinct, request.lines) is some(refusal) {
-      @suggest_training(stage, precinct, request.lines, refusal.courses)
-      if stage is :extras and not refusal.courses.is_empty() {
-        @suggest_joint_training(precinct, request.lines)
-      }
-
-      @note_refusal(stage, precinct, request.lines, refusal)
+    if @try_to_grant(stage, precinct, request.lines) is some(obstacle) {
+      @note_refusal(stage, precinct, request.lines, obstacle)
       pending[precinct].retain(other => other.lines.all(line => @may_ask_for(precinct, line)))
     } else {
       pending[precinct] = @requests(stage, precinct)
@@ -139,69 +125,45 @@ fn Planner.askable(self, precinct: Size) -> List<Line> {
 }
 
 fn Planner.may_ask_for(self, precinct: Size, line: Line) -> Bool {
-  not @blocked[precinct].has(line) and not @set_aside[precinct].has(line)
+  not @blocked[precinct].has(line)
 }
 
-// Opens a station for each of these lines, or changes nothing and says why.
-fn Planner.try_to_grant(edit self, precinct: Size, lines: [Line]) -> Refusal? {
-  if @ledger.shortage(precinct, lines) is some(shortage) {
-    obstacle: Obstacle = match shortage {
-      :room => :room
-      :desks => :desks
-      :booths => :booths
+// Opens a station for each of these lines, or else opens none and says why.
+fn Planner.try_to_grant(edit self, stage: Stage, precinct: Size, lines: [Line]) -> Obstacle? {
+  if @ledger.shortage(precinct, lines) is some(obstacle) { return obstacle }
+  setup = @ledger.setups[precinct]
+  crew = roles.crew_for(@election.precincts[precinct], setup, lines, @election.rules)
+  if @roster.hire(precinct, crew) is some(Refusal { role, courses }) {
+    if not courses.is_empty() {
+      situation = Situation { stage, precinct, setup, askable: @askable(precinct) }
+      @adviser.suggest(situation, lines, courses, edit @roster)
     }
 
-    return Refusal { obstacle }
-  }
-
-  site = @election.precincts[precinct]
-  setup = @ledger.setups[precinct]
-  crew = lines.flat_map(line => roles.roles_to_add(site, setup, line, @election.rules))
-  if @roster.hire(precinct, crew) is some(refused) {
-    return Refusal { obstacle: :staff(refused.role), courses: refused.courses }
+    return :staff(role)
   }
 
   @ledger.grant(precinct, lines)
-  if not crew.is_empty() { @set_aside[precinct].clear() }
+  if not crew.is_empty() {
+    for line in @adviser.take_lines_to_retry(precinct) { _ = @blocked[precinct].swap_remove(line) }
+  }
+
   none
 }
 
-fn Planner.note_refusal(edit self, stage: Stage, precinct: Size, lines: [Line], refusal: Refusal) {
-  obstacle = refusal.obstacle
-  @obstacles[precinct].push_unique(obstacle)
-  if stage is :opening {
-    for line in lines_of(@election.precincts[precinct]) { @blocked[precinct][line] = obstacle }
-  } else if lines is [line] {
-    if stage is :extras and not refusal.courses.is_empty() {
-      @set_aside[precinct].push(line)
-    } else {
-      @blocked[precinct][line] = obstacle
-    }
-  }
-}
-
-fn Planner.suggest_training(
+// A refusal of several lines together doesn't say which of them can't grow, so it blocks none. But
+// a precinct that can't open can't have anything.
+fn Planner.note_refusal(
   edit self,
   stage: Stage,
   precinct: Size,
   lines: [Line],
-  take courses: List<Course>,
+  obstacle: Obstacle,
 ) {
-  if courses.is_empty() { return }
-  setup = @ledger.setups[precinct].extended(lines)
-  @suggestions.push(Suggestion { stage, precinct, setup, courses })
-}
-
-// An extra is for one group, but training is for the precinct's worst wait, which may take
-// interpreters for several languages at once. This has to come before the refusal is noted.
-fn Planner.suggest_joint_training(edit self, precinct: Size, refused: [Line]) {
-  site = @election.precincts[precinct]
-  setup = @ledger.setups[precinct]
-  sets = requests.with_other_languages(site, setup, @election.rules, refused, @askable(precinct))
-  for lines in sets {
-    refusal = @try_to_grant(precinct, lines) else panic("a part of this has just been refused")
-    if refusal.courses.is_empty() { return }  // Each set includes the one before it.
-    @suggest_training(:extras, precinct, lines, refusal.courses)
+  @obstacles[precinct].push_unique(obstacle)
+  if stage is :opening {
+    for line in lines_of(@election.precincts[precinct]) { @blocked[precinct][line] = obstacle }
+  } else if lines is [line] {
+    @blocked[precinct][line] = obstacle
   }
 }
 
@@ -243,7 +205,7 @@ fn Planner.finish(self, take shortfalls: List<Shortfall>) -> Plan {
   Plan {
     assignments: List.filled_by(@election.precincts.size, precinct => @assignment(precinct, staff)),
     shortfalls,
-    training: training.ranked(@suggestions, @election, @ledger.setups),
+    training: @adviser.ranked(@ledger.setups),
     spare_workers,
     spare_desks: @ledger.spare_desks,
     spare_booths: @ledger.spare_booths,

@@ -14,6 +14,10 @@ pub data Request { lines: List<Line>, urgency: Int }
 
 fn Request.has_desk(self) -> Bool { @lines.has(:check_in) }
 
+// All that a precinct's requests depend on, apart from the election. `askable` has the lines that
+// may still be able to grow.
+pub data Situation { stage: Stage, precinct: Size, setup: Setup, askable: List<Line> }
+
 pub data Turn { urgency: Int, precinct: Size }
 
 // Precincts are numbered in the order of their ids, so this is the published tie-break.
@@ -282,21 +286,4 @@ fn combinations(lines: [Line]) -> List<List<Line>> {
   }
 
   sets
-}
-
-// Where other languages have lines about as long, one more interpreter does little for the
-// precinct's worst wait. Returns the request with more and more languages added from `lines`, the
-// longest line first.
-pub fn with_other_languages(
-  precinct: Precinct,
-  setup: Setup,
-  rules: Rules,
-  request: [Line],
-  lines: [Line],
-) -> List<List<Line>> {
-  now = waits.for_setup(precinct, setup, rules)
-  languages = lines.filter(line => line is :language(_)).sorted_by(line => -now.at(line))
-  own = languages.find_where(line => request.has(line)) else return []
-  equipment = request.filter(line => line is :check_in | :voting)
-  List.filled_by(languages.size - own, more => languages[..=own + more] + equipment)
 }

@@ -50,6 +50,11 @@ pub fn can_reach(worker: Worker, place: Place) -> Bool {
   u64(squared_distance(worker.home, place)) <= u64(limit) * u64(limit)
 }
 
+// Returns the jobs for one more station for each of these lines. No line may be there twice.
+pub fn crew_for(precinct: Precinct, setup: Setup, lines: [Line], rules: Rules) -> List<Role> {
+  lines.flat_map(line => roles_to_add(precinct, setup, line, rules))
+}
+
 // Returns the jobs that have to be filled before a precinct with this setup can open one more
 // station for this line.
 pub fn roles_to_add(precinct: Precinct, setup: Setup, line: Line, rules: Rules) -> List<Role> {

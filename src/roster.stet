@@ -121,20 +121,37 @@ pub fn Roster.job_of(self, worker: Size) -> Job? { @posts[try @post_of[worker]].
 
 // Fills all of these jobs at a precinct. If it can't, it changes nobody's job, and says why.
 pub fn Roster.hire(edit self, precinct: Size, roles: [Role]) -> Refusal? {
-  crew: List<Size> = roles.map(role => @post_for(Job { precinct, role }))
+  crew = @posts_for(precinct, roles)
   var attempt = Attempt {}
-  short = match @known_shortage(crew, :trained) {
-    some(competing) => @post_to_blame(competing)
-    none => @fill_all(crew, :trained, edit attempt) else {
-      if not crew.is_empty() { @releasable = BitSet() }
-      for post in crew { @near_a_job.add_all(@posts[post].candidates.trainable) }
-      return none
-    }
+  short = @try_to_fill(crew, edit attempt) else {
+    if not crew.is_empty() { @releasable = BitSet() }
+    for post in crew { @near_a_job.add_all(@posts[post].candidates.trainable) }
+    return none
   }
 
   courses = @find_trainees(crew, edit attempt)
   @undo(attempt.moves)
   Refusal { role: @posts[short].job.role, courses }
+}
+
+// Returns the courses that `hire` would name for these jobs, but never changes anyone's job.
+pub fn Roster.courses_for(edit self, precinct: Size, roles: [Role]) -> List<Course> {
+  crew = @posts_for(precinct, roles)
+  var attempt = Attempt {}
+  _ = @try_to_fill(crew, edit attempt)
+  courses = @find_trainees(crew, edit attempt)
+  @undo(attempt.moves)
+  courses
+}
+
+fn Roster.posts_for(edit self, precinct: Size, roles: [Role]) -> List<Size> {
+  roles.map(role => @post_for(Job { precinct, role }))
+}
+
+// Fills a crew with trained workers, or returns a post that more of them are needed for.
+fn Roster.try_to_fill(edit self, crew: [Size], edit attempt: Attempt) -> Size? {
+  if @known_shortage(crew, :trained) is some(competing) { return @post_to_blame(competing) }
+  @fill_all(crew, :trained, edit attempt)
 }
 
 // Fills as much of the rest of a crew as it can, and returns the first post that it couldn't fill.

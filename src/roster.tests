@@ -53,6 +53,14 @@ test "a clerk is a trainee for supervisor only if someone can take their desk" {
   expect roster.hire(1, [:supervisor]) == Refusal { role: :supervisor, courses: [] }
 }
 
+test "asking only for the courses hires nobody, even where no course is needed" {
+  election = election_of([precinct("Elm", 10)], [worker("ann", [:clerk]), worker("bo", [])])
+  var roster = Roster(election)
+  expect roster.courses_for(0, [:clerk, :clerk]) == [Course { worker: "bo", role: :clerk }]
+  expect roster.courses_for(0, [:clerk]).is_empty()
+  expect roster.jobs() == [none, none]
+}
+
 test "training a clerk would release the only interpreter from a desk" {
   workers = [worker("ann", [:clerk, :interpreter], ["Spanish"]), worker("bo", [])]
   election = election_of([precinct("Elm", 10)], workers)
