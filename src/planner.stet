@@ -3,8 +3,8 @@ import ./election { Election, Name, Reserve }
 import ./ledger { Ledger }
 import ./plan { Assignment, Interpreters, Need, Obstacle, Plan, Shortfall }
 import ./requests { Request, Situation, Stage, Turn, goes_before, lines_of }
-import ./roles { Role }
-import ./roster { Job, Refusal, Roster }
+import ./roles { Job, Role }
+import ./roster { Refusal, Roster }
 import ./setup { Line, Setup }
 import ./training { Adviser }
 import ./waits { Waits }

@@ -9,6 +9,9 @@ pub type Role = supervisor | clerk | interpreter(Name)
 
 pub Role is Json
 
+// The precinct is named by its position in the election's list.
+pub data Job { precinct: Size, role: Role }
+
 pub fn Role.skill(self) -> Skill {
   match self {
     :supervisor => :supervisor

@@ -1,11 +1,14 @@
 import random
-import ./election { Precinct, Skill, Worker }
+import ./election { Place, Precinct, Skill, Worker }
+import ./roster/trainees { Effort }
 import ./samples {
   all_trained, can_all_be_filled, can_do, election_of, precinct, random_election, unfilled,
   with_declines, worker,
 }
 
-fn Roster.jobs(self) -> List<Job?> { List.filled_by(@post_of.size, worker => @job_of(worker)) }
+fn Roster.jobs(self) -> List<Job?> {
+  List.filled_by(@staffing.election.workers.size, worker => @job_of(worker))
+}
 
 test "the nearest free worker is hired" {
   far = Worker { ..worker("ann", [:clerk]), home: Place { x: 900, y: 0 } }
@@ -115,7 +118,7 @@ const some_roles: List<Role> = [:clerk, :clerk, :supervisor, :interpreter("Spani
 
 // Asks for random crews, and checks each answer against a general matching.
 fn expect_exact_answers(edit roster: Roster, crews: Size, seed: Int) {
-  election = copy roster.election
+  election = copy roster.staffing.election
   var filled = List<Job>(), rng = random.new(seed)
   for _ in 0..crews {
     precinct = rng.below(election.precincts.size)
@@ -176,7 +179,7 @@ fn long_road(seed: Int) -> Election {
 
 // Only a large county would leave any with the usual effort.
 fn leaving_trails(election: Election, tried: Size) -> Roster {
-  Roster { ..Roster(election), effort: Effort { reached: 0, tried } }
+  Roster { ..Roster(election), trainees: TraineeFinder(Effort { reached: 0, tried }) }
 }
 
 test "trails, however stale, never give a false list of trainees or hide a true one" (seed: u32) {
@@ -189,5 +192,5 @@ test "the long road leaves trails" {
   election = long_road(1)
   var roster = leaving_trails(election, 0)
   expect_exact_answers(edit roster, 60, 1)
-  expect roster.trails.size > 5
+  expect roster.trainees.trails.size > 5
 }

@@ -3,8 +3,7 @@ import graph
 import json
 import random
 import ./election { Election, LanguageNeed, Name, Place, Precinct, Reserve, Rules, Skill, Worker }
-import ./roles { Role }
-import ./roster { Job }
+import ./roles { Job, Role }
 
 pub const center = Place { x: 0, y: 0 }
 

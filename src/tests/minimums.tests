@@ -1,7 +1,7 @@
 import ../election { Election, Place, Precinct, Rules, Worker }
 import ../plan { Obstacle, Plan, Shortfall }
 import ../polling { allocate }
-import ../roster { Job }
+import ../roles { Job }
 import ../samples {
   all_day, blanket_town, crew, election_of, precinct, random_election, small_town, spanish,
   unfilled, varied_town, with_reserve, worker,

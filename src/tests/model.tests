@@ -4,7 +4,7 @@
 import ../election { Election, LanguageNeed, Precinct, Rules }
 import ../plan { Assignment, Shortfall }
 import ../requests { Stage }
-import ../roster { Job }
+import ../roles { Job }
 import ../samples { can_all_be_filled }
 import ../setup { Line, Setup }
 import ../waits
