@@ -3,7 +3,8 @@
 // A language is named by its position in the precinct's list.
 pub type Line = check_in | voting | language(Size)
 
-// A station serves one voter at a time: it's a desk, a booth or an interpreter.
+// A station serves one voter at a time: it's a desk, a booth or an interpreter. The
+// interpreters are counted for each of the precinct's languages, by position.
 pub data Setup { desks: Size, booths: Size, interpreters: List<Size> }
 
 pub fn Setup.empty(language_count: Size) -> Setup {

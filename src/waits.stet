@@ -4,6 +4,10 @@
 // check-in and then for a booth. Those who need an interpreter keep their place in the line for the
 // booths while they wait for one. Each line is a pointwise stationary fluid queue, which covers
 // both the backlog of a rush and the lines that form by chance when there's capacity to spare.
+//
+// The library's `estimate` is in waits_by_hand.stet.
+part waits_by_hand
+
 import json { Json }
 import unicode
 import ./election { Name, Precinct, Rules, first_repeat }
@@ -76,59 +80,7 @@ fn whole_seconds(seconds: F64) -> Seconds {
   seconds.round().to_int() else panic("the input's ranges keep a wait far below 2^63 seconds")
 }
 
-// A setup to try by hand. The languages may be in any order, and one that's left out has no
-// interpreter.
-pub data Stations { desks: Size, booths: Size, interpreters: List<InterpreterCount> = [] }
-
-pub data InterpreterCount { language: Name, count: Size }
-
-// Each has the language as the caller wrote it.
-pub type BadLanguage = given_twice(Text) | not_listed(Text)
-
-pub BadLanguage is Shown {
-  fn text(self) -> Text {
-    match self {
-      :given_twice(language) => "the interpreters for {language} are given twice"
-      :not_listed(language) => "the precinct doesn't list {language}"
-    }
-  }
-}
-
-// The waits for the languages are in byte order, as in a plan.
-pub fn estimate(precinct: Precinct, stations: Stations, rules: Rules) -> Waits fails BadLanguage {
-  require first_repeat(precinct.languages.map(need => need.language)) is none
-
-  claim succeeds
-    == (promises.are_different(stations.interpreters.map(given => given.language))
-      and every given in stations.interpreters {
-        promises.lists_language(precinct, given.language)
-      })
-
-  if first_repeat(stations.interpreters.map(given => given.language)) is some(language) {
-    fail :given_twice(language)
-  }
-
-  for given in stations.interpreters {
-    if not precinct.languages.any(need => given.is_for(need.language)) {
-      fail :not_listed(given.language)
-    }
-  }
-
-  var sorted = copy precinct
-  sorted.sort_languages()
-  interpreters: List<Size> = sorted.languages.map(need => {
-    stations.interpreters.first_where(given => given.is_for(need.language))?.count else 0
-  })
-
-  for_setup(sorted, Setup { desks: stations.desks, booths: stations.booths, interpreters }, rules)
-}
-
-fn InterpreterCount.is_for(self, language: Name) -> Bool {
-  unicode.name_key(@language) == unicode.name_key(language)
-}
-
-// This is for the planner. The setup's languages, and the result's, are in the precinct's own
-// order.
+// The setup's languages, and the result's, are in the precinct's own order.
 pub fn for_setup(precinct: Precinct, setup: Setup, rules: Rules) -> Waits {
   require setup.is_open(), setup.interpreters.size == precinct.languages.size
   require precinct.languages.all(need => need.voters <= precinct.voters())

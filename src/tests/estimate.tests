@@ -41,6 +41,14 @@ test "a language that's given twice is named, even after one that isn't listed" 
   expect downtown_with([("Urdu", 1), ("Korean", 1), ("KOREAN", 1)]) fails :given_twice("KOREAN")
 }
 
+test "a bad language is refused by name even if there's no desk or no booth" {
+  (desks, booths) = each((0, 1), (1, 0))
+  town = riverton()
+  interpreters: List<InterpreterCount> = [InterpreterCount { language: "Urdu", count: 1 }]
+  stations = Stations { desks, booths, interpreters }
+  expect waits.estimate(town.precincts[1], stations, town.rules) fails :not_listed("Urdu")
+}
+
 test "any open precinct's own stations give its waits in the plan, whatever the order" (seed: u32) {
   election = shuffled(each(varied_town(seed), multilingual_town(seed)), seed)
   var rng = random.new(seed)
