@@ -1,6 +1,6 @@
 // Who holds which post, who else could, and how to move them and move them back.
 import bitset { BitSet }
-import ../election { Election, Place }
+import ../election { Election, Place, Worker }
 import ../roles { Job, Role, can_reach, could_learn, is_qualified, squared_distance }
 import ./chains { Chains }
 
@@ -53,21 +53,21 @@ pub fn Staffing.new(election: Election) -> Staffing {
   workers = election.workers
   Staffing {
     election,
-    free: workers_where(workers.size, _ => true),
-    post_of: List.filled(workers.size, none),
     within_reach: election.precincts.map(precinct => {
-      workers_where(workers.size, worker => can_reach(workers[worker], precinct.place))
+      workers_where(workers, worker => can_reach(worker, precinct.place))
     }),
+    post_of: List.filled(workers.size, none),
+    free: workers_where(workers, _ => true),
   }
 }
 
-fn workers_where(count: Size, is_wanted: fn(Int) -> Bool) -> BitSet {
-  var workers = BitSet()
-  for worker in 0..count {
-    if is_wanted(worker) { workers.add(worker) }
+fn workers_where(workers: [Worker], is_wanted: fn(Worker) -> Bool) -> BitSet {
+  var wanted = BitSet()
+  for at, worker in workers {
+    if is_wanted(worker) { wanted.add(at) }
   }
 
-  workers
+  wanted
 }
 
 // Begins an attempt to fill these jobs at a precinct.
@@ -79,8 +79,8 @@ fn Staffing.post_for(edit self, job: Job) -> Size {
   if @post_ids.get(job) is some(known) { return known }
   workers = @election.workers
   var candidates = copy @by_role.get_or_insert_by(job.role, () => Pools {
-    trained: workers_where(workers.size, worker => is_qualified(workers[worker], job.role)),
-    trainable: workers_where(workers.size, worker => could_learn(workers[worker], job.role)),
+    trained: workers_where(workers, worker => is_qualified(worker, job.role)),
+    trainable: workers_where(workers, worker => could_learn(worker, job.role)),
   })
 
   candidates.trained.retain_all(@within_reach[job.precinct])
