@@ -316,5 +316,5 @@ program's own estimate of waits.
 - The report's text, on a few fixed towns, and its warning about training lines, on random ones.
 - A county with 5,000 precincts and 30,000 workers, which takes a few seconds. With five languages at
   every precinct and short travel limits it takes about 13, or 5 if everyone declines all training.
-  test/languages.sh checks that it's at most ten times as long, with the same staff and stations. The
+  test/training_time.sh checks that it's at most ten times as long, with the same staff and stations. The
   scripts in slow/ time some 45 more such counties, and are run by hand.

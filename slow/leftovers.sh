@@ -20,15 +20,10 @@ for other_skill in supervisor interpreter; do
     # These are left over too, since they can reach no precinct.
     for homebound in 0 30; do
       county $((20000 + untrained + homebound)) 8000 |
-        awk -v other="$other_skill" -v untrained="$untrained" '
-          /"home"/ {
-            skills = "\"clerk\",\"" (at % 10 < 6 ? other : "supervisor") "\""
-            if (at >= 20000) skills = ""
-            if (at >= 20000 + untrained) sub(/"max_travel_m":[0-9]*/, "\"max_travel_m\":0")
-            sub(/"skills":\[[^]]*\]/, "\"skills\":[" skills "]")
-            at++
-          }
-          { print }' > leftovers.json
+        set_skills everyone clerk supervisor |
+        set_skills 'n % 10 < 6' clerk "$other_skill" |
+        set_skills 'n >= 20000' |
+        keep_at_home "n >= 20000 + $untrained" > leftovers.json
       took=$(seconds_for leftovers.json)
       if [ "$took" -gt "$limit" ]; then
         echo "$other_skill, $untrained untrained, $homebound homebound: $took s, over $limit s"

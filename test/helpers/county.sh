@@ -1,5 +1,8 @@
+# Builds large elections for the scripts.
+
 # county WORKERS REACH_M writes an election with 5,000 precincts on a map that's 80 km square.
-# With PRECINCTS as a third argument, the map's area and the equipment are in proportion.
+# With PRECINCTS as a third argument, the map's area and the equipment are in proportion. The workers
+# are w0, w1 and so on, each on a line of their own, and will travel from half to 1.5 times REACH_M.
 county() {
   awk -v workers="$1" -v reach="$2" -v precincts="${3:-5000}" '
     function below(n) { seed = (seed * 16807) % 2147483647; return seed % n }
@@ -29,7 +32,44 @@ county() {
     }'
 }
 
+# The filters below change a county on its way through a pipe. WHO is an awk condition on a worker's
+# number, n, such as 'n >= 100', or else `everyone`.
+
+# edit_workers WHO PATTERN REPLACEMENT
+edit_workers() {
+  awk -v everyone=1 -v pattern="$2" -v replacement="$3" '
+    /"home"/ { n = count++; if ('"$1"') sub(pattern, replacement) }
+    { print }'
+}
+
+# json_list WORD... writes ["WORD",...].
+json_list() {
+  printf '[%s]' "$(echo "$*" | sed -e 's/[a-z][a-z]*/"&"/g' -e 's/ /,/g')"
+}
+
+# set_skills WHO SKILL... gives those workers just these skills, which may be none.
+set_skills() {
+  who=$1
+  shift
+  edit_workers "$who" '"skills":[^]]*]' "\"skills\":$(json_list "$@")"
+}
+
+# decline_all_training WHO
+decline_all_training() {
+  edit_workers "$1" '"speaks"' "\"declines\":$(json_list clerk supervisor interpreter),&"
+}
+
+# keep_at_home WHO leaves those workers unable to reach any precinct.
+keep_at_home() {
+  edit_workers "$1" '"max_travel_m":[0-9]*' '"max_travel_m":0'
+}
+
+# add_to_election FIELD adds a field, given as JSON.
+add_to_election() {
+  sed "1s/{/{$1,/"
+}
+
 # short_staffed PRECINCTS writes a county with eight workers for each precinct, half of them untrained.
 short_staffed() {
-  county $((8 * $1)) 8000 "$1" | sed '/"w[0-9]*[0-4]"/s/"skills":\[[^]]*\]/"skills":[]/'
+  county $((8 * $1)) 8000 "$1" | set_skills 'n % 10 < 5'
 }

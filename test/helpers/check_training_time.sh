@@ -1,9 +1,9 @@
-# check_training_time OPTIONS plans the county that review_county.py prints for those options. That
-# has to take at most ten times as long as when everyone declines all training, and give the same
-# staff and stations. $helpers is this folder.
+# check_training_time OPTIONS plans the county that multilingual_county.py prints for those options.
+# That has to take at most ten times as long as when everyone declines all training, and give the
+# same staff and stations. $helpers is this folder.
 check_training_time() {
-  python3 "$helpers/review_county.py" "$@" > willing.json
-  python3 "$helpers/review_county.py" "$@" --decline > declining.json
+  python3 "$helpers/multilingual_county.py" "$@" > willing.json
+  python3 "$helpers/multilingual_county.py" "$@" --decline > declining.json
   python3 - "$*" <<'END'
 import json, os, subprocess, sys, time
 

@@ -1,14 +1,15 @@
-# Prints the slow county from REVIEWS.md, or with options, one like it.
+# Prints a county where it's hard to find whom to train. Every precinct needs every language, and
+# each worker speaks one of them and won't travel far.
 import argparse, json, random
 
 parser = argparse.ArgumentParser()
 parser.add_argument("--seed", type=int, default=1)
 parser.add_argument("--precincts", type=int, default=5000)  # The rest is in proportion.
 parser.add_argument("--languages", type=int, default=5)
-parser.add_argument("--travel", type=int, nargs=2, default=[1000, 3000])
+parser.add_argument("--travel", type=int, nargs=2, default=[1000, 3000])  # The range of limits, in metres.
 parser.add_argument("--no-limits", action="store_true")
-parser.add_argument("--unskilled", type=int, default=0)
-parser.add_argument("--decline", action="store_true")
+parser.add_argument("--unskilled", type=int, default=0)  # How many workers have no skills.
+parser.add_argument("--decline", action="store_true")  # Everyone declines all training.
 options = parser.parse_args()
 
 r = random.Random(options.seed)
