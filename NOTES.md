@@ -44,8 +44,6 @@ Stations and jobs
 - A refusal gives one reason, which was true when the request was made: floor space, then desks, then
   booths, and then a role that more people were needed for. There may have been others too. "Short of"
   names whatever was refused to any group at the precinct, even one that doesn't have the worst wait.
-- A precinct opens even if it has no interpreter for a language. Its waits then leave out the line
-  for that interpreter, those voters are grouped with everyone else, and the report marks it "missing".
 - A precinct that's short of both its minimum desks and booths asks first for whichever has the longer
   line, or for a desk if they're equal. Of its languages that tie, the first in byte order goes first.
 - Of a precinct's extras that are equally urgent and save as much for each station, the smaller goes
@@ -55,22 +53,16 @@ Stations and jobs
   elsewhere in the meantime.
 - A job goes to the nearest free worker, and then to the first id. A later move may send someone
   farther, but never beyond their limit.
-- In examples/riverton.json, training hana as a supervisor puts three people at a fifth desk Downtown,
-  whose worst wait goes from 27 to 41 minutes for lack of an interpreter.
 
 Training lines
 - Training is suggested where a request was refused though the room, the equipment and willing people
   were there. Those people may since have been given less urgent jobs, or used for other suggestions.
-- A line needn't name the fewest people. In a large county, it may name people far from its precinct,
-  whose training would release others along the way.
 - Training for an extra is only suggested if it would cut the precinct's worst wait, which may take
   interpreters for several languages. A line is left out if another for that precinct promises as much,
   with training in the same roles or only some of them. An extra that training could staff is asked for
   again whenever its precinct gets more staff.
 - A promised wait is for the desks and interpreters that the precinct had when it was refused, and as
   many of the plan's booths as would still fit. It can be below the target, where a new plan would stop.
-- Finding whom to train makes a large county's plan take at most ten times as long as if everyone
-  declined all training.
 
 The input
 - Ids and languages that differ only in case or surrounding space count as the same, so two such ids

@@ -30,9 +30,22 @@ test "the election comes from a file or from standard input" with scenarios {
   })
 }
 
+const readme: [u8] = embed "../README.md"
+const two_precincts: [u8] = embed "../examples/two_precincts.json"
+
+test "the README's first election runs as shown" with scenarios {
+  with_tool(() => {
+    write_file("first.json", two_precincts)
+    (seats, _) = run_command("--seats 2 first.json").stdout.cut_text("\n\n")
+    expect readme.contains("```json\n{two_precincts.utf8_lossy()}```")
+    expect readme.contains("```text\n{run_command("first.json").stdout}```")
+    expect readme.contains("```text\n{seats}\n```")
+  })
+}
+
 const riverton_report: [u8] = embed "../examples/riverton.txt"
 
-test "the README's example" with scenarios {
+test "Riverton's report is the one in examples/" with scenarios {
   with_tool(() => {
     write_file("riverton.json", riverton_json)
     expect run_command("riverton.json") == CommandResult { stdout: riverton_report.utf8_lossy() }
